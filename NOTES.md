@@ -1,0 +1,16 @@
+# Notes
+
+## Open questions
+- **Should a diet be able to change from a given date?** SPEC.md gives each diet one start, so every
+  rule counts from there. Adding a weekday rule, or deleting a past fast, therefore changes where
+  the rotations stand today. For now a keeper who wants a clean break moves `start`.
+- **Are fasting days weekdays or dates?** SPEC.md doesn't say, so both can be written.
+
+## Rules that must always hold
+1. Nothing is served on a fasting day.
+2. From the start of its diet, an animal gets a meal on every day that isn't a fast.
+3. A rotation moves on only when it is served, so a fast or an exception never makes an animal skip
+   a meal. The outermost rotation waits too.
+4. A date's meal is the same whichever range is printed.
+5. A fast on a date beats a weekday's rule, and a weekday's rule beats the usual meal.
+6. Rules that this order can't settle are rejected with their line numbers, and no sheet is printed.
