@@ -1,0 +1,70 @@
+// Reads what follows `feed`: a meal, or a rotation in brackets.
+import ./menu { Menu }
+import ./source { Problem, Source }
+
+// The words that begin a line of a diet.
+pub type Keyword = animal | start | feed | on | fast
+
+type OpenRotation { line: Int, entries: List<Menu> = [] }
+
+pub fn read_menu(edit input: Source) -> Menu {
+  // The open brackets are in a list and not on the stack, so rotations can nest to any depth.
+  var open = List<OpenRotation>()
+  loop {
+    while input.eat("[") {
+      open.push(OpenRotation { line: input.line })
+      input.skip_line_ends()
+    }
+
+    var entry = Menu.meal(read_meal(edit input, open.last()?.line))
+    loop {
+      var rotation = open.pop() else return entry
+      rotation.entries.push(entry)
+      if not read_entry_end(edit input, rotation.line) {
+        open.push(rotation)
+        break
+      }
+
+      entry = :rotation(rotation.entries)
+    }
+  }
+}
+
+// Reads the comma or the bracket after an entry, and returns whether that closed the rotation.
+fn read_entry_end(edit input: Source, opened_on: Int) -> Bool {
+  line = input.line
+  input.skip_line_ends()
+  has_comma = input.eat(",")
+  input.skip_line_ends()
+  if input.eat("]") { return true }
+  if input.is_at_end() {
+    fail Problem { line: opened_on, message: "this [ isn't closed" }
+  }
+
+  if not has_comma {
+    fail Problem { line, message: "expected a comma, or a ] for the [ on line {opened_on}" }
+  }
+
+  false
+}
+
+fn read_meal(edit input: Source, opened_on: Int?) -> Text {
+  if input.quoted() is some(meal) { return meal }
+  words = input.words()
+  [first, ..] = words else fail input.problem("expected a meal")
+  if first.starts_with("#") {
+    fail input.problem("put a space after # for a comment, or put the meal in quotes")
+  }
+
+  // A rule that strayed into a rotation mustn't be taken for a meal.
+  if Keyword.from_name(first.lower_ascii()) is some(keyword) {
+    var message = "a meal that begins with `{keyword.name}` needs quotes"
+    if opened_on is some(line) {
+      message += ", and a rule can't be inside the [ on line {line}"
+    }
+
+    fail input.problem(message)
+  }
+
+  words.join(" ")
+}

@@ -1,0 +1,65 @@
+fn parsed(text: Str) -> Menu {
+  var input = Source.new(text)
+  menu = read_menu(edit input)
+  expect input.is_at_line_end()
+  menu
+}
+
+fn problem_in(text: Str) -> Text {
+  _ = parsed(text) catch Problem(problem) { return "{problem.line}: {problem.message}" }
+  "no problem"
+}
+
+fn written(menu: Menu) -> Text {
+  match menu {
+    :meal(meal) => "<{meal}>"
+    :rotation(entries) => "[{entries.map(entry => written(entry)).join(" ")}]"
+  }
+}
+
+test "a meal is its words" {
+  expect written(parsed("  300 g \t herring + 1/2 crème brûlée "))
+    == "<300 g herring + 1/2 crème brûlée>"
+  expect written(parsed(`2" cubes`)) == `<2" cubes>`
+}
+
+test "quotes let a meal hold commas, brackets and keywords" {
+  expect written(parsed(`["1,5 kg [raw] # fish", "animal crackers"]`))
+    == "[<1,5 kg [raw] # fish> <animal crackers>]"
+}
+
+test "rotations nest, and may span lines" {
+  expect written(parsed("[[a, b],c]")) == "[[<a> <b>] <c>]"
+  expect written(parsed("[ # fish\r\n  [a, b], # or, ]\r\n\r\n  c,\r\n]")) == "[[<a> <b>] <c>]"
+}
+
+test "a # that touches a word is part of the meal" {
+  expect written(parsed("2# pellet #5 # a comment")) == "<2# pellet #5>"
+  expect written(parsed("hay ### a comment")) == "<hay>"
+  expect problem_in("[hay,\n#5 pellet\n]")
+    == "2: put a space after # for a comment, or put the meal in quotes"
+}
+
+test "a missing meal is rejected" {
+  expect problem_in(each("", "[]", "[a,,b]", "[,]", "[a, []]", "\nhay")) == "1: expected a meal"
+  expect problem_in(`" "`) == "1: there's nothing in these quotes"
+}
+
+test "missing punctuation is rejected" {
+  expect problem_in("[a,\n[b, c]\n") == "1: this [ isn't closed"
+  expect problem_in("[a,\nb\nc]") == "2: expected a comma, or a ] for the [ on line 1"
+  expect problem_in("[fish [a, b]]") == "1: expected a comma, or a ] for the [ on line 1"
+  expect problem_in("[\"a\nb\"]") == "1: this quote isn't closed"
+}
+
+test "a number with a comma isn't split into two meals" {
+  expect problem_in(each("[1,5 kg fish]", "[hay, 1,000 g fish]"))
+    == "1: a comma between digits is unclear: put a space after it, or use quotes"
+  expect written(parsed("[mix 1, 5 kg fish]")) == "[<mix 1> <5 kg fish>]"
+}
+
+test "a rule isn't taken for a meal" {
+  expect problem_in("Fast") == "1: a meal that begins with `fast` needs quotes"
+  expect problem_in("[a,\nfast on Monday,\nb]")
+    == "2: a meal that begins with `fast` needs quotes, and a rule can't be inside the [ on line 1"
+}
