@@ -1,9 +1,7 @@
 // Reads what follows `feed`: a meal, or a rotation in brackets.
 import ./menu { Menu }
 import ./source { Problem, Source }
-
-// The words that begin a line of a diet.
-pub type Keyword = animal | start | feed | on | fast
+import ./syntax { Keyword }
 
 type OpenRotation { line: Int, entries: List<Menu> = [] }
 

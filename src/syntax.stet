@@ -1,0 +1,86 @@
+// Reads a diet file into statements. Whether they make sense together is for the diet_file module.
+import time { Date }
+import ./menu { Menu }
+import ./parse_menu { read_menu }
+import ./source { Problem, Source }
+
+// The words that begin a statement.
+pub type Keyword = animal | start | feed | on | fast
+
+// An `animal` line, and the statements up to the next one.
+pub data Section { line: Int, name: Text, statements: List<Statement> = [] }
+pub data Statement { line: Int, rule: Rule }
+pub type Rule = start(Date) | feed(Menu)
+
+// Fails with the first Problem.
+pub fn parse(bytes: [u8]) -> List<Section> {
+  text = checked_text(bytes)
+  var input = Source.new(text), sections = List<Section>()
+  input.skip_line_ends()
+  while not input.is_at_end() {
+    read_statement(edit input, edit sections)
+    if not input.is_at_line_end() { fail input.problem("expected the end of the line") }
+    input.skip_line_ends()
+  }
+
+  sections
+}
+
+// An editor may show a control character as a line break, and then a rule that the keeper sees on a
+// line of its own would be read as part of a meal or a comment.
+fn checked_text(bytes: [u8]) -> Text {
+  var text = ""
+  for index, raw in (bytes.strip_prefix("\u{feff}") else bytes).split('\n').list() {
+    line = index + 1
+    decoded = (raw.strip_suffix("\r") else raw).utf8()
+      else fail Problem { line, message: "this line isn't UTF-8 text" }
+    for c in decoded.chars {
+      if c.is_unsafe_to_print() and c != '\t' {
+        fail Problem {
+          line,
+          message: "remove the hidden character U+{Int(c).hex(4).upper_ascii()}",
+        }
+      }
+    }
+
+    if index > 0 { text.push('\n') }
+    text.add(decoded)
+  }
+
+  text
+}
+
+fn read_statement(edit input: Source, edit sections: List<Section>) {
+  line = input.line
+  rule: Rule = match Keyword.from_name(input.word().lower_ascii()) {
+    some(:animal) => return sections.push(Section { line, name: read_name(edit input) })
+    some(:start) => :start(read_date(edit input))
+    some(:feed) => :feed(read_feed(edit input))
+    else => fail input.problem("expected `animal`, `start` or `feed`")
+  }
+
+  edit section = sections.last()
+    else fail Problem { line, message: "expected an `animal` line before this" }
+  section.statements.push(Statement { line, rule })
+}
+
+fn read_name(edit input: Source) -> Text {
+  name = input.quoted() else input.words().join(" ")
+  if name.is_empty() { fail input.problem("expected the animal's name") }
+  if not input.is_at_line_end() { fail input.problem("put the whole name in quotes") }
+
+  name
+}
+
+fn read_date(edit input: Source) -> Date {
+  Date.parse(input.word()) else fail input.problem("expected a real date, such as 2027-01-31")
+}
+
+fn read_feed(edit input: Source) -> Menu {
+  menu = read_menu(edit input)
+  if input.eat(",") {
+    fail input.problem("put a rotation in [ ], or a meal with a comma in quotes")
+  }
+
+  menu
+}
