@@ -1,0 +1,79 @@
+// Turns a diet file into diets, or into the list of its mistakes.
+import time { Date }
+import unicode
+import ./diet { Diet }
+import ./menu { Menu }
+import ./source { Problem }
+import ./syntax { Section }
+
+// The problems are in the order of their lines.
+pub data Rejected { problems: List<Problem> }
+
+// Reading stops at a syntax error. Otherwise each animal's conflicts are all reported.
+pub fn read_diets(bytes: [u8]) -> List<Diet> {
+  sections = syntax.parse(bytes) catch problem { fail Rejected { problems: [problem] } }
+  var problems = repeated_animals(sections), diets = List<Diet>()
+  if sections.is_empty() {
+    problems.push(Problem { line: 1, message: "the file has no animals" })
+  }
+
+  for section in take sections {
+    if build_diet(section, edit problems) is some(built) { diets.push(built) }
+  }
+
+  if not problems.is_empty() {
+    fail Rejected { problems: problems.sorted_by(each => each.line) }
+  }
+
+  diets
+}
+
+fn conflict(line: Int, earlier_line: Int, reason: Str) -> Problem {
+  Problem { line, message: "conflicts with line {earlier_line}: {reason}" }
+}
+
+fn repeated_animals(sections: [Section]) -> List<Problem> {
+  var first_lines = Map<Text, Int>(), problems = List<Problem>()
+  for section in sections {
+    first_line = first_lines.get_or_insert(unicode.name_key(section.name), section.line)
+    if first_line != section.line {
+      problems.push(conflict(section.line, first_line, "{section.name} has two diets"))
+    }
+  }
+
+  problems
+}
+
+// Returns none only after adding a problem.
+fn build_diet(take section: Section, edit problems: List<Problem>) -> Diet? {
+  var starts = List<(Int, Date)>(), feeds = List<(Int, Menu)>()
+  for statement in section.statements {
+    match statement.rule {
+      :start(date) => starts.push((statement.line, date))
+      :feed(usual) => feeds.push((statement.line, usual))
+    }
+  }
+
+  start = only_one(starts, "start", section, edit problems)
+  usual = only_one(feeds, "feed", section, edit problems)
+  Diet.new(section.name, try start, try usual)
+}
+
+// Picks the first of the statements, given with their lines, that a diet needs exactly one of.
+fn only_one<T: Copy>(
+  found: [(Int, T)],
+  keyword: Str,
+  section: Section,
+  edit problems: List<Problem>,
+) -> T? {
+  [(first_line, first), ..] = found else {
+    problems.push(Problem { line: section.line, message: "{section.name} has no `{keyword}` line" })
+    return none
+  }
+
+  for (line, _) in found[1..] {
+    problems.push(conflict(line, first_line, "{section.name} has two `{keyword}` lines"))
+  }
+
+  first
+}

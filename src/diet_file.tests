@@ -1,0 +1,31 @@
+const pip = "animal Pip\nstart 2027-01-04\nfeed clams\n"
+
+fn problems_in(text: Str) -> List<Text> {
+  _ = read_diets(text) catch Rejected(rejected) {
+    return rejected.problems.map(problem => "{problem.line}: {problem.message}")
+  }
+
+  []
+}
+
+test "diets come in the file's order, and their lines may come in any" {
+  diets = read_diets("{pip}animal Bo\nfeed hay\nstart 2026-12-01")
+  expect diets.map(each => "{each.name} {each.start}") == ["Pip 2027-01-04", "Bo 2026-12-01"]
+}
+
+test "a file needs an animal, and an animal needs a start and a usual meal" {
+  expect problems_in(each("", "# nothing yet\n")) == ["1: the file has no animals"]
+  expect problems_in("{pip}animal Bo") == ["4: Bo has no `start` line", "4: Bo has no `feed` line"]
+}
+
+test "each conflict is rejected with both its lines" {
+  expect problems_in("{pip}feed hay\nstart 2027-01-05\nanimal PIP\nstart 2027-01-04\nfeed hay") == [
+    "4: conflicts with line 3: Pip has two `feed` lines",
+    "5: conflicts with line 2: Pip has two `start` lines",
+    "6: conflicts with line 1: PIP has two diets",
+  ]
+}
+
+test "a syntax error rejects the whole file" {
+  expect problems_in("{pip}animal Bo\nfeed [hay") == ["5: this [ isn't closed"]
+}
