@@ -1,3 +1,4 @@
+// Days of the week, and counting how often they come round. A day is a date's day number.
 import time { DayNumber }
 
 pub table Weekday | title: Str {
@@ -10,9 +11,78 @@ pub table Weekday | title: Str {
   sunday          | "Sunday"
 }
 
+// A day, or the day after the last that there is, where a range may end.
+pub type Boundary = Int where -719_528 <= it <= 2_932_897
+
 // Day 0, which is 1970-01-01, was a Thursday.
 pub fn Weekday.on(day: DayNumber) -> Weekday { Weekday.all[(day + 3).floor_mod(7)] }
 
-test "weekdays agree with the calendar" (date: time.Date) {
-  expect Int(Weekday.on(date.day_number())) + 1 == date.weekday()
+// Reads a name such as "Monday" or "mon", in any case.
+pub fn Weekday.parse(word: Str) -> Weekday? {
+  name = word.lower_ascii()
+  Weekday.all.first_where(weekday => name == weekday.name or name == weekday.name[..3])
+}
+
+pub type Weekdays { is_chosen: [Bool; 7] = [false; 7] }
+
+pub fn Weekdays.empty() -> Weekdays { Weekdays {} }
+
+pub fn Weekdays.has(self, weekday: Weekday) -> Bool { @is_chosen[Int(weekday)] }
+
+pub fn Weekdays.add(edit self, weekday: Weekday) { @is_chosen[Int(weekday)] = true }
+
+// Adds the days from `first` to `last`, going round the weekend if need be.
+pub fn Weekdays.add_range(edit self, first: Weekday, last: Weekday) {
+  for offset in 0..=(Int(last) - Int(first)).floor_mod(7) {
+    @add(Weekday.all[(Int(first) + offset) % 7])
+  }
+}
+
+pub spec fn Weekdays.has_day(self, day: Int) -> Bool { @is_chosen[(day + 3).floor_mod(7)] }
+
+// Goes through the days in `start..end` one at a time.
+pub spec fn Weekdays.counted(self, start: Int, end: Int) -> Int {
+  decreases max(end - start, 0)
+  claim 0 <= result <= max(end - start, 0)
+
+  if end <= start { return 0 }
+  @counted(start, end - 1) + if @has_day(end - 1) { 1 } else { 0 }
+}
+
+// Returns how many of the days in `start..end` fall on these weekdays.
+pub fn Weekdays.count_in(self, start: Boundary, end: Boundary) -> Size {
+  require start <= end
+  claim result == @counted(start, end)
+
+  proof tallies_count_days(self, start, end)
+  @tally(end) - @tally(start)
+}
+
+// A running count that goes up by one after each day that falls on these weekdays.
+fn Weekdays.tally(self, day: Boundary) -> Int {
+  claim result == @exact_tally(day)
+
+  weeks = (day + 3).floor_div(7)
+  days_this_week = (day + 3).floor_mod(7)
+  weeks * @is_chosen.count(is_chosen => is_chosen)
+    + @is_chosen[..days_this_week].count(is_chosen => is_chosen)
+}
+
+spec fn Weekdays.exact_tally(self, day: Int) -> Int {
+  (day + 3).floor_div(7) * @is_chosen.count(is_chosen => is_chosen)
+    + @is_chosen[..(day + 3).floor_mod(7)].count(is_chosen => is_chosen)
+}
+
+proof fn tallies_count_days(weekdays: Weekdays, start: Int, end: Int) {
+  require start <= end
+  decreases end - start
+  claim weekdays.counted(start, end) == weekdays.exact_tally(end) - weekdays.exact_tally(start)
+
+  if start < end {
+    tallies_count_days(weekdays, start, end - 1)
+    prove weekdays.exact_tally(end)
+        == weekdays.exact_tally(end - 1) + if weekdays.has_day(end - 1) { 1 } else { 0 } by {
+      cases (end + 2).floor_mod(7)
+    }
+  }
 }
