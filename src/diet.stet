@@ -1,17 +1,56 @@
 // One animal's diet, and what it's served on each date.
-import time { Date }
+import time { Date, DayNumber }
 import ./menu { Menu }
+import ./weekday { Weekday, Weekdays }
 
-pub type Diet { pub readonly name: Text, pub readonly start: Date, usual: Menu }
+pub data WeeklyRule { line: Int, weekdays: Weekdays, action: Action }
+pub type Action = fast | feed(Menu)
 
-pub type Serving = not_started | usual(Str)
+pub type Diet {
+  pub readonly name: Text,
+  pub readonly start: Date,
+  usual: Menu,
+  usual_weekdays: Weekdays = Weekdays.all(),
+  weekly: List<WeeklyRule> = [],
+}
+
+pub type Serving = not_started | fast | exception(Str) | usual(Str)
+
+// A weekday that already has a rule.
+pub data Clash { weekday: Weekday, earlier_line: Int }
 
 pub fn Diet.new(take name: Text, start: Date, take usual: Menu) -> Diet {
   Diet { name, start, usual }
 }
 
+fn Diet.rule_for(self, weekday: Weekday) -> read WeeklyRule? {
+  @weekly.first_where(rule => rule.weekdays.has(weekday))
+}
+
+pub fn Diet.add_weekly(edit self, take rule: WeeklyRule) {
+  for weekday in Weekday.all {
+    if rule.weekdays.has(weekday) and @rule_for(weekday) is some(earlier) {
+      fail Clash { weekday, earlier_line: earlier.line }
+    }
+  }
+
+  @usual_weekdays.remove_all(rule.weekdays)
+  @weekly.push(rule)
+}
+
 // This depends on nothing but the diet and the date, so the printed range can't change it.
 pub fn Diet.serving_on(self, date: Date) -> Serving {
-  days = time.days_between(@start, date)
-  if days < 0 { :not_started } else { :usual(@usual.meal_after(days)) }
+  day = date.day_number()
+  if day < @start.day_number() { return :not_started }
+  rule = @rule_for(Weekday.on(day))
+    else return :usual(@usual.meal_after(@servings_before(day, @usual_weekdays)))
+  match rule.action {
+    :fast => :fast
+    :feed(menu) => :exception(menu.meal_after(@servings_before(day, rule.weekdays)))
+  }
+}
+
+// Returns how often the menu for these weekdays was served before `day`.
+fn Diet.servings_before(self, day: DayNumber, weekdays: Weekdays) -> Size {
+  weekdays.count_in(@start.day_number(), day)
 }

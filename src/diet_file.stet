@@ -1,7 +1,7 @@
 // Turns a diet file into diets, or into the list of its mistakes.
 import time { Date }
 import unicode
-import ./diet { Diet }
+import ./diet { Diet, WeeklyRule }
 import ./menu { Menu }
 import ./source { Problem }
 import ./syntax { Section }
@@ -9,7 +9,7 @@ import ./syntax { Section }
 // The problems are in the order of their lines.
 pub data Rejected { problems: List<Problem> }
 
-// Reading stops at a syntax error. Otherwise each animal's conflicts are all reported.
+// Reading stops at a syntax error. Otherwise it goes on, to report other mistakes too.
 pub fn read_diets(bytes: [u8]) -> List<Diet> {
   sections = syntax.parse(bytes) catch problem { fail Rejected { problems: [problem] } }
   var problems = repeated_animals(sections), diets = List<Diet>()
@@ -47,16 +47,29 @@ fn repeated_animals(sections: [Section]) -> List<Problem> {
 // Returns none only after adding a problem.
 fn build_diet(take section: Section, edit problems: List<Problem>) -> Diet? {
   var starts = List<(Int, Date)>(), feeds = List<(Int, Menu)>()
+  var weekly = List<WeeklyRule>()
   for statement in section.statements {
+    line = statement.line
     match statement.rule {
-      :start(date) => starts.push((statement.line, date))
-      :feed(usual) => feeds.push((statement.line, usual))
+      :start(date) => starts.push((line, date))
+      :feed(usual) => feeds.push((line, usual))
+      :exception(weekdays, menu) => weekly.push(WeeklyRule { line, weekdays, action: :feed(menu) })
+      :fast(weekdays) => weekly.push(WeeklyRule { line, weekdays, action: :fast })
     }
   }
 
   start = only_one(starts, "start", section, edit problems)
   usual = only_one(feeds, "feed", section, edit problems)
-  Diet.new(section.name, try start, try usual)
+  var built = Diet.new(section.name, try start, try usual)
+  for rule in take weekly {
+    line = rule.line
+    built.add_weekly(rule) catch clash {
+      reason = "{section.name} has two rules for {clash.weekday.title}"
+      problems.push(conflict(line, clash.earlier_line, reason))
+    }
+  }
+
+  built
 }
 
 // Picks the first of the statements, given with their lines, that a diet needs exactly one of.

@@ -29,3 +29,11 @@ test "each conflict is rejected with both its lines" {
 test "a syntax error rejects the whole file" {
   expect problems_in("{pip}animal Bo\nfeed [hay") == ["5: this [ isn't closed"]
 }
+
+test "two rules for one weekday are rejected with both their lines" {
+  expect problems_in("{pip}on Fri to Mon feed ice\non Tue feed egg\nfast on Sun\non Tue feed egg")
+    == [
+      "6: conflicts with line 4: Pip has two rules for Sunday",
+      "7: conflicts with line 5: Pip has two rules for Tuesday",
+    ]
+}

@@ -32,6 +32,24 @@ test "there's a sheet for each date in the range" with scenarios {
   })
 }
 
+test "a sheet points out fasts and exceptions" with scenarios {
+  sheets = """
+    Kitchen sheet for Saturday 2027-01-09
+    =====================================
+    [ ]  Pip the otter  clams
+         Zoë            FAST: serve nothing
+
+    Kitchen sheet for Sunday 2027-01-10
+    ===================================
+    [ ]  Pip the otter  herring
+    [ ]  Zoë            ice block  (Sunday exception)
+
+    """
+  with_file("{zoo}\nfast on Saturday\non Sunday feed ice block", () => {
+    expect run_command("zoo --from 2027-01-09 --to 2027-01-10") == CommandResult { stdout: sheets }
+  })
+}
+
 test "the range begins today, and is one day long, unless it's given" with scenarios {
   with_file(zoo, () => {
     now = time.date(Clock.now())

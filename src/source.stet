@@ -64,6 +64,14 @@ fn is_split_number(before: Str, after: Str) -> Bool {
   last.is_digit() and next.is_digit()
 }
 
+// Consumes a word if it comes next, in any case, and returns whether it did.
+pub fn Source.eat_keyword(edit self, keyword: Str) -> Bool {
+  var ahead = copy self
+  is_found = ahead.word().equals_no_case_ascii(keyword)
+  if is_found { self = ahead }
+  is_found
+}
+
 // Returns the words before the next comma, bracket or end of line.
 pub fn Source.words(edit self) -> List<Text> {
   var words = List<Text>()

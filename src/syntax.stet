@@ -3,6 +3,7 @@ import time { Date }
 import ./menu { Menu }
 import ./parse_menu { read_menu }
 import ./source { Problem, Source }
+import ./weekday { Weekday, Weekdays }
 
 // The words that begin a statement.
 pub type Keyword = animal | start | feed | on | fast
@@ -10,7 +11,7 @@ pub type Keyword = animal | start | feed | on | fast
 // An `animal` line, and the statements up to the next one.
 pub data Section { line: Int, name: Text, statements: List<Statement> = [] }
 pub data Statement { line: Int, rule: Rule }
-pub type Rule = start(Date) | feed(Menu)
+pub type Rule = start(Date) | feed(Menu) | exception(Weekdays, Menu) | fast(Weekdays)
 
 // Fails with the first Problem.
 pub fn parse(bytes: [u8]) -> List<Section> {
@@ -56,12 +57,27 @@ fn read_statement(edit input: Source, edit sections: List<Section>) {
     some(:animal) => return sections.push(Section { line, name: read_name(edit input) })
     some(:start) => :start(read_date(edit input))
     some(:feed) => :feed(read_feed(edit input))
-    else => fail input.problem("expected `animal`, `start` or `feed`")
+    some(:on) => {
+      weekdays = read_weekdays(edit input)
+      expect_keyword(edit input, "feed", "on Sunday feed ice block")
+      :exception(weekdays, read_feed(edit input))
+    }
+    some(:fast) => {
+      expect_keyword(edit input, "on", "fast on Monday")
+      :fast(read_weekdays(edit input))
+    }
+    none => fail input.problem("expected `animal`, `start`, `feed`, `on` or `fast`")
   }
 
   edit section = sections.last()
     else fail Problem { line, message: "expected an `animal` line before this" }
   section.statements.push(Statement { line, rule })
+}
+
+fn expect_keyword(edit input: Source, keyword: Str, example: Str) {
+  if not input.eat_keyword(keyword) {
+    fail input.problem("expected `{keyword}`, as in `{example}`")
+  }
 }
 
 fn read_name(edit input: Source) -> Text {
@@ -74,6 +90,21 @@ fn read_name(edit input: Source) -> Text {
 
 fn read_date(edit input: Source) -> Date {
   Date.parse(input.word()) else fail input.problem("expected a real date, such as 2027-01-31")
+}
+
+// Reads a list such as "Monday, Wednesday to Friday".
+fn read_weekdays(edit input: Source) -> Weekdays {
+  var weekdays = Weekdays.empty()
+  loop {
+    first = read_weekday(edit input)
+    last = if input.eat_keyword("to") { read_weekday(edit input) } else { first }
+    weekdays.add_range(first, last)
+    if not input.eat(",") { return weekdays }
+  }
+}
+
+fn read_weekday(edit input: Source) -> Weekday {
+  Weekday.parse(input.word()) else fail input.problem("expected a weekday, such as Monday or Mon")
 }
 
 fn read_feed(edit input: Source) -> Menu {

@@ -32,7 +32,8 @@ test "what isn't plain text is rejected" {
 
 test "a malformed statement is rejected" {
   expect problem_in("\nfeed clams") == "2: expected an `animal` line before this"
-  expect problem_in(each("otter Pip", "]", "#note")) == "1: expected `animal`, `start` or `feed`"
+  expect problem_in(each("otter Pip", "]", "#note"))
+    == "1: expected `animal`, `start`, `feed`, `on` or `fast`"
   expect problem_in("animal # Pip") == "1: expected the animal's name"
   expect problem_in("animal Lion, old") == "1: put the whole name in quotes"
   expect problem_in("animal Pip\nstart {each("", "2027-02-29", "1/2/2027")}")
@@ -41,4 +42,23 @@ test "a malformed statement is rejected" {
     == "2: expected the end of the line"
   expect problem_in("animal Pip\nfeed herring, smelt")
     == "2: put a rotation in [ ], or a meal with a comma in quotes"
+}
+
+fn rule_in(line: Str) -> Rule { parse("animal Pip\n{line}")[0].statements[0].rule }
+
+test "a weekday rule takes a list of weekdays and ranges" {
+  var weekdays = Weekdays.empty()
+  for day in [Weekday.monday, :wednesday, :saturday, :sunday] { weekdays.add(day) }
+  expect rule_in("Fast On wed, Saturday to MON") == :fast(weekdays)
+  expect rule_in("on Mon,Wed,Sat,Sun feed[ice]") == :exception(weekdays, :rotation([:meal("ice")]))
+}
+
+test "a malformed weekday rule is rejected" {
+  expect problem_in(
+    "animal Pip\n{each("fast on", "fast on Mon,", "on Mon to feed a", "on Mo feed a")}"
+  ) == "2: expected a weekday, such as Monday or Mon"
+  expect problem_in("animal Pip\nfast Monday") == "2: expected `on`, as in `fast on Monday`"
+  expect problem_in("animal Pip\non Mon ice")
+    == "2: expected `feed`, as in `on Sunday feed ice block`"
+  expect problem_in("animal Pip\nfast on Mon Tue") == "2: expected the end of the line"
 }

@@ -27,9 +27,17 @@ pub type Weekdays { is_chosen: [Bool; 7] = [false; 7] }
 
 pub fn Weekdays.empty() -> Weekdays { Weekdays {} }
 
+pub fn Weekdays.all() -> Weekdays { Weekdays { is_chosen: [true; 7] } }
+
 pub fn Weekdays.has(self, weekday: Weekday) -> Bool { @is_chosen[Int(weekday)] }
 
 pub fn Weekdays.add(edit self, weekday: Weekday) { @is_chosen[Int(weekday)] = true }
+
+pub fn Weekdays.remove_all(edit self, others: Weekdays) {
+  for index in 0..7 {
+    if others.is_chosen[index] { @is_chosen[index] = false }
+  }
+}
 
 // Adds the days from `first` to `last`, going round the weekend if need be.
 pub fn Weekdays.add_range(edit self, first: Weekday, last: Weekday) {
