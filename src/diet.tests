@@ -50,3 +50,40 @@ test "a weekday can't have two rules" {
     weekly_rule(3, [:thursday, :friday], each(Action.fast, :feed(:meal("ice"))))
   ) fails Clash { weekday: :friday, earlier_line: 2 }
 }
+
+fn fast(first: Int, last: Int) -> Fast {
+  Fast { first: january(first).day_number(), last: january(last).day_number() }
+}
+
+test "a fast on dates doesn't make the otter skip a fish" {
+  var pip = otter()
+  pip.add_fast(fast(4, 4))
+  pip.add_fast(fast(7, 9))
+  expect pip.served(4, 13) == "- herring clams - - - smelt clams trout clams"
+}
+
+test "fasts may overlap and come in any order, and a day counts once" {
+  var pip = otter()
+  for days in [fast(8, 10), fast(6, 6), fast(5, 9), fast(6, 6), fast(11, 11)] { pip.add_fast(days) }
+  expect pip.served(4, 14) == "herring - - - - - - - clams smelt clams"
+}
+
+test "a fast on a date beats an exception, whose rotation waits" {
+  var pip = otter()
+  pip.add_weekly(weekly_rule(1, [:tuesday], :feed(:rotation([:meal("a"), :meal("b")]))))
+  pip.add_weekly(weekly_rule(2, [:wednesday], :fast))
+  pip.add_fast(fast(12, 13))
+  expect pip.served(4, 19)
+    == "herring a! - clams smelt clams trout clams - - herring clams smelt clams trout b!"
+}
+
+test "a diet can span the whole calendar" {
+  first = Date { year: 0, month: 1, day: 1 }
+  last = Date { year: 9999, month: 12, day: 31 }
+  var ancient = Diet.new("Tortoise", first, :rotation([:meal("a"), :meal("b")]))
+  expect ancient.serving_on(last) == :usual("a")  // That's after 3,652,424 meals.
+  ancient.add_fast(Fast { first: first.day_number() + 1, last: last.day_number() - 1 })
+  expect ancient.serving_on(last) == :usual("b")
+  ancient.add_fast(Fast { first: first.day_number(), last: last.day_number() })
+  expect ancient.serving_on(each(first, last)) == :fast
+}

@@ -1,7 +1,7 @@
 // Turns a diet file into diets, or into the list of its mistakes.
 import time { Date }
 import unicode
-import ./diet { Diet, WeeklyRule }
+import ./diet { Diet, Fast, WeeklyRule }
 import ./menu { Menu }
 import ./source { Problem }
 import ./syntax { Section }
@@ -28,8 +28,8 @@ pub fn read_diets(bytes: [u8]) -> List<Diet> {
   diets
 }
 
-fn conflict(line: Int, earlier_line: Int, reason: Str) -> Problem {
-  Problem { line, message: "conflicts with line {earlier_line}: {reason}" }
+fn conflict(line: Int, other_line: Int, reason: Str) -> Problem {
+  Problem { line, message: "conflicts with line {other_line}: {reason}" }
 }
 
 fn repeated_animals(sections: [Section]) -> List<Problem> {
@@ -47,14 +47,20 @@ fn repeated_animals(sections: [Section]) -> List<Problem> {
 // Returns none only after adding a problem.
 fn build_diet(take section: Section, edit problems: List<Problem>) -> Diet? {
   var starts = List<(Int, Date)>(), feeds = List<(Int, Menu)>()
-  var weekly = List<WeeklyRule>()
+  var weekly = List<WeeklyRule>(), fasts = List<(Int, Fast)>()
   for statement in section.statements {
     line = statement.line
     match statement.rule {
       :start(date) => starts.push((line, date))
       :feed(usual) => feeds.push((line, usual))
       :exception(weekdays, menu) => weekly.push(WeeklyRule { line, weekdays, action: :feed(menu) })
-      :fast(weekdays) => weekly.push(WeeklyRule { line, weekdays, action: :fast })
+      :fast(days) => {
+        if not days.weekdays.is_empty() {
+          weekly.push(WeeklyRule { line, weekdays: days.weekdays, action: :fast })
+        }
+
+        for fast in days.dates { fasts.push((line, fast)) }
+      }
     }
   }
 
@@ -67,6 +73,16 @@ fn build_diet(take section: Section, edit problems: List<Problem>) -> Diet? {
       reason = "{section.name} has two rules for {clash.weekday.title}"
       problems.push(conflict(line, clash.earlier_line, reason))
     }
+  }
+
+  for (line, fast) in fasts {
+    // This is most likely a mistyped year, and then the animal would be fed on the intended day.
+    if fast.first < built.start.day_number() {
+      reason = "{section.name} has a fast before the diet starts"
+      problems.push(conflict(line, starts[0].0, reason))
+    }
+
+    built.add_fast(fast)
   }
 
   built

@@ -37,3 +37,13 @@ test "two rules for one weekday are rejected with both their lines" {
       "7: conflicts with line 5: Pip has two rules for Tuesday",
     ]
 }
+
+test "fasts on dates may overlap each other and any weekday's rule" {
+  rules = "on Tue feed egg\nfast on Wed, 2027-01-04\nfast on 2027-01-04 to 2027-01-06"
+  expect problems_in("{pip}{rules}").is_empty()
+}
+
+test "a fast before the diet starts is rejected with both lines" {
+  expect problems_in("{pip}fast on {each("2026-01-12", "2027-01-03 to 2027-01-05")}")
+    == ["4: conflicts with line 2: Pip has a fast before the diet starts"]
+}

@@ -19,6 +19,8 @@ pub fn Source.is_at_end(self) -> Bool { @input.is_at_end() }
 
 pub fn Source.is_at_line_end(self) -> Bool { @input.peek() is none | some('\n') }
 
+pub fn Source.is_at_digit(self) -> Bool { @input.peek() is some('0'..='9') }
+
 // A comment needs a space after its #, so that "pellet #5" keeps its number.
 fn Source.is_at_comment(self) -> Bool {
   after_mark = @input.rest.strip_prefix("#") else return false

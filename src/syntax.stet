@@ -1,5 +1,6 @@
 // Reads a diet file into statements. Whether they make sense together is for the diet_file module.
 import time { Date }
+import ./diet { Fast }
 import ./menu { Menu }
 import ./parse_menu { read_menu }
 import ./source { Problem, Source }
@@ -11,7 +12,8 @@ pub type Keyword = animal | start | feed | on | fast
 // An `animal` line, and the statements up to the next one.
 pub data Section { line: Int, name: Text, statements: List<Statement> = [] }
 pub data Statement { line: Int, rule: Rule }
-pub type Rule = start(Date) | feed(Menu) | exception(Weekdays, Menu) | fast(Weekdays)
+pub type Rule = start(Date) | feed(Menu) | exception(Weekdays, Menu) | fast(Days)
+pub data Days { weekdays: Weekdays = Weekdays.empty(), dates: List<Fast> = [] }
 
 // Fails with the first Problem.
 pub fn parse(bytes: [u8]) -> List<Section> {
@@ -58,13 +60,14 @@ fn read_statement(edit input: Source, edit sections: List<Section>) {
     some(:start) => :start(read_date(edit input))
     some(:feed) => :feed(read_feed(edit input))
     some(:on) => {
-      weekdays = read_weekdays(edit input)
+      days = read_days(edit input)
+      if not days.dates.is_empty() { fail input.problem("only a fast can be on a date") }
       expect_keyword(edit input, "feed", "on Sunday feed ice block")
-      :exception(weekdays, read_feed(edit input))
+      :exception(days.weekdays, read_feed(edit input))
     }
     some(:fast) => {
       expect_keyword(edit input, "on", "fast on Monday")
-      :fast(read_weekdays(edit input))
+      :fast(read_days(edit input))
     }
     none => fail input.problem("expected `animal`, `start`, `feed`, `on` or `fast`")
   }
@@ -92,15 +95,30 @@ fn read_date(edit input: Source) -> Date {
   Date.parse(input.word()) else fail input.problem("expected a real date, such as 2027-01-31")
 }
 
-// Reads a list such as "Monday, Wednesday to Friday".
-fn read_weekdays(edit input: Source) -> Weekdays {
-  var weekdays = Weekdays.empty()
+// Reads a list such as "Monday, Wednesday to Friday, 2027-01-12 to 2027-01-14".
+fn read_days(edit input: Source) -> Days {
+  var days = Days {}
   loop {
-    first = read_weekday(edit input)
-    last = if input.eat_keyword("to") { read_weekday(edit input) } else { first }
-    weekdays.add_range(first, last)
-    if not input.eat(",") { return weekdays }
+    if input.is_at_digit() {
+      days.dates.push(read_dates(edit input))
+    } else {
+      first = read_weekday(edit input)
+      last = if input.eat_keyword("to") { read_weekday(edit input) } else { first }
+      days.weekdays.add_range(first, last)
+    }
+
+    if not input.eat(",") { return days }
   }
+}
+
+fn read_dates(edit input: Source) -> Fast {
+  first = read_date(edit input)
+  last = if input.eat_keyword("to") { read_date(edit input) } else { first }
+  if last < first {
+    fail input.problem("{first} to {last} ends before it begins")
+  }
+
+  Fast { first: first.day_number(), last: last.day_number() }
 }
 
 fn read_weekday(edit input: Source) -> Weekday {

@@ -49,7 +49,7 @@ fn rule_in(line: Str) -> Rule { parse("animal Pip\n{line}")[0].statements[0].rul
 test "a weekday rule takes a list of weekdays and ranges" {
   var weekdays = Weekdays.empty()
   for day in [Weekday.monday, :wednesday, :saturday, :sunday] { weekdays.add(day) }
-  expect rule_in("Fast On wed, Saturday to MON") == :fast(weekdays)
+  expect rule_in("Fast On wed, Saturday to MON") == :fast(Days { weekdays })
   expect rule_in("on Mon,Wed,Sat,Sun feed[ice]") == :exception(weekdays, :rotation([:meal("ice")]))
 }
 
@@ -61,4 +61,21 @@ test "a malformed weekday rule is rejected" {
   expect problem_in("animal Pip\non Mon ice")
     == "2: expected `feed`, as in `on Sunday feed ice block`"
   expect problem_in("animal Pip\nfast on Mon Tue") == "2: expected the end of the line"
+}
+
+test "a fast takes dates and ranges of dates, beside weekdays" {
+  day = new_year.day_number()
+  var weekdays = Weekdays.empty()
+  weekdays.add(:monday)
+  dates: List<Fast> = [Fast { first: day, last: day }, Fast { first: day + 2, last: day + 31 }]
+  expect rule_in("fast on 2027-01-01, Mon, 2027-01-03 to 2027-02-01")
+    == :fast(Days { weekdays, dates })
+}
+
+test "misused dates are rejected" {
+  expect problem_in("animal Pip\nfast on 2027-01-03 to 2027-01-02")
+    == "2: 2027-01-03 to 2027-01-02 ends before it begins"
+  expect problem_in("animal Pip\nfast on 2027-01-03 to Friday")
+    == "2: expected a real date, such as 2027-01-31"
+  expect problem_in("animal Pip\non 2027-01-03 feed cake") == "2: only a fast can be on a date"
 }

@@ -29,6 +29,8 @@ pub fn Weekdays.empty() -> Weekdays { Weekdays {} }
 
 pub fn Weekdays.all() -> Weekdays { Weekdays { is_chosen: [true; 7] } }
 
+pub fn Weekdays.is_empty(self) -> Bool { not @is_chosen.has(true) }
+
 pub fn Weekdays.has(self, weekday: Weekday) -> Bool { @is_chosen[Int(weekday)] }
 
 pub fn Weekdays.add(edit self, weekday: Weekday) { @is_chosen[Int(weekday)] = true }
