@@ -1,6 +1,6 @@
 // One animal's diet, and what it's served on each date.
 import time { Date, DayNumber }
-import ./menu { Menu }
+import ./menu { Menu, meal_in_turn }
 import ./weekday { Boundary, Weekday, Weekdays }
 
 pub data WeeklyRule { line: Int, weekdays: Weekdays, action: Action }
@@ -15,13 +15,40 @@ pub type Diet {
   usual: Menu,
   usual_weekdays: Weekdays = Weekdays.all(),
   weekly: List<WeeklyRule> = [],
-  fasts: List<Fast> = [],  // These are sorted by their first days, and may overlap.
+  fasts: List<Fast> = [],  // These may overlap.
 }
+  // No weekday has two rules, and the usual menu has the weekdays that have none.
+  claim every weekday: Weekday {
+    @weekly.count(rule => rule.weekdays.has(weekday))
+      == if @usual_weekdays.has(weekday) { 0 } else { 1 }
+  }
+  claim every i in 0..@fasts.size {
+    every j in i..@fasts.size { @fasts[i].first <= @fasts[j].first }
+  }
 
 pub type Serving = not_started | fast | exception(Str) | usual(Str)
 
 // A weekday that already has a rule.
 pub data Clash { weekday: Weekday, earlier_line: Int }
+
+spec fn Diet.has_dated_fast(self, day: Int) -> Bool {
+  any fast in @fasts { fast.first <= day <= fast.last }
+}
+
+spec fn Diet.is_fasting_day(self, day: Int) -> Bool {
+  @has_dated_fast(day)
+    or any rule in @weekly { rule.weekdays.has_day(day) and rule.action is :fast }
+}
+
+// How often the menu for these weekdays was served before `day`, counted one day at a time.
+spec fn Diet.times_served(self, weekdays: Weekdays, day: Int) -> Int {
+  decreases max(day - @start.day_number(), 0)
+  claim 0 <= result <= max(day - @start.day_number(), 0)
+
+  if day <= @start.day_number() { return 0 }
+  was_served = weekdays.has_day(day - 1) and not @has_dated_fast(day - 1)
+  @times_served(weekdays, day - 1) + if was_served { 1 } else { 0 }
+}
 
 pub fn Diet.new(take name: Text, start: Date, take usual: Menu) -> Diet {
   Diet { name, start, usual }
@@ -32,6 +59,12 @@ fn Diet.rule_for(self, weekday: Weekday) -> read WeeklyRule? {
 }
 
 pub fn Diet.add_weekly(edit self, take rule: WeeklyRule) {
+  claim fails == any weekday in Weekday.all {
+    (old rule).weekdays.has(weekday) and (old @weekly).any(earlier => earlier.weekdays.has(weekday))
+  }
+
+  claim @weekly == if succeeds { old @weekly + [old rule] } else { old @weekly }
+
   for weekday in Weekday.all {
     if rule.weekdays.has(weekday) and @rule_for(weekday) is some(earlier) {
       fail Clash { weekday, earlier_line: earlier.line }
@@ -43,11 +76,43 @@ pub fn Diet.add_weekly(edit self, take rule: WeeklyRule) {
 }
 
 pub fn Diet.add_fast(edit self, fast: Fast) {
+  claim every day: Int {
+    @has_dated_fast(day) == ((old self).has_dated_fast(day) or fast.first <= day <= fast.last)
+  }
+
   @fasts.insert(@fasts.partition_point(other => other.first <= fast.first), fast)
 }
 
 // This depends on nothing but the diet and the date, so the printed range can't change it.
 pub fn Diet.serving_on(self, date: Date) -> Serving {
+  spec today = date.day_number()
+  spec has_started = today >= @start.day_number()
+
+  // Nothing is served on a fasting day, and no animal goes hungry on any other.
+  claim if @is_fasting_day(today) { result is :fast | :not_started }
+  claim if has_started and not @is_fasting_day(today) { result is :exception(_) | :usual(_) }
+  claim (result is :not_started) == not has_started
+
+  // A weekday's rule beats the usual menu, and each menu goes on from where it was last served.
+  claim if has_started and not @has_dated_fast(today) {
+    every rule in @weekly {
+      if rule.weekdays.has_day(today) and rule.action is :feed(menu) {
+        result is :exception(meal)
+          and meal == meal_in_turn(menu, @times_served(rule.weekdays, today))
+      }
+    }
+  }
+
+  claim if has_started
+      and not @has_dated_fast(today)
+      and not @weekly.any(rule => rule.weekdays.has_day(today)) {
+    result is :usual(meal) and meal == meal_in_turn(@usual, @times_served(@usual_weekdays, today))
+  }
+
+  // No usual meal is skipped or repeated: its rotation moves on just when one is served.
+  claim @times_served(@usual_weekdays, today + 1)
+    == @times_served(@usual_weekdays, today) + if result is :usual(_) { 1 } else { 0 }
+
   day = date.day_number()
   if day < @start.day_number() { return :not_started }
   if @fasts.any(fast => fast.first <= day <= fast.last) { return :fast }
@@ -62,12 +127,50 @@ pub fn Diet.serving_on(self, date: Date) -> Serving {
 // Returns how often the menu for these weekdays was served before `day`. It counts whole
 // stretches between fasts, so a date far from the start costs no more than a near one.
 fn Diet.servings_before(self, day: DayNumber, weekdays: Weekdays) -> Size {
+  require day >= @start.day_number()
+  claim result == @times_served(weekdays, day)
+
   var servings = 0, counted_to: Boundary = @start.day_number()
-  for fast in @fasts {
+  for at, fast in @fasts {
+    invariant @start.day_number() <= counted_to <= day
+    invariant servings == @times_served(weekdays, counted_to)
+    invariant every done in @fasts[..at] { min(done.last + 1, day) <= counted_to }
+
     if fast.first >= day { break }
-    if fast.first > counted_to { servings += weekdays.count_in(counted_to, fast.first) }
+    if fast.first > counted_to {
+      proof served_between_fasts(self, weekdays, counted_to, fast.first)
+      servings += weekdays.count_in(counted_to, fast.first)
+    }
+
+    proof unserved_during(
+      self,
+      weekdays,
+      at,
+      max(counted_to, fast.first),
+      max(counted_to, min(fast.last + 1, day)),
+    )
     counted_to = max(counted_to, min(fast.last + 1, day))
   }
 
+  proof served_between_fasts(self, weekdays, counted_to, day)
   servings + weekdays.count_in(counted_to, day)
+}
+
+proof fn served_between_fasts(diet: Diet, weekdays: Weekdays, start: Int, end: Int) {
+  require diet.start.day_number() <= start <= end
+  require start == end or every fast in diet.fasts { fast.last < start or end <= fast.first }
+  decreases end - start
+  claim diet.times_served(weekdays, end)
+    == diet.times_served(weekdays, start) + weekdays.counted(start, end)
+
+  if start < end { served_between_fasts(diet, weekdays, start, end - 1) }
+}
+
+proof fn unserved_during(diet: Diet, weekdays: Weekdays, at: Int, start: Int, end: Int) {
+  require 0 <= at < diet.fasts.size, start <= end
+  require start == end or (diet.fasts[at].first <= start and end <= diet.fasts[at].last + 1)
+  decreases end - start
+  claim diet.times_served(weekdays, end) == diet.times_served(weekdays, start)
+
+  if start < end { unserved_during(diet, weekdays, at, start, end - 1) }
 }
