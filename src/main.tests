@@ -1,5 +1,7 @@
 // These tests run the real main on a simulated machine.
+import tasks
 import server/scenarios { CommandResult, run_command, start_command }
+import ./model { Offset, Plan, date_at }
 
 const zoo = """
   animal Pip the otter
@@ -88,4 +90,57 @@ test "a reader that goes away ends the tool with 141" with scenarios {
     process.close_output()
     expect process.wait_for_exit(1m) == 141
   })
+}
+
+test "any range prints what a keeper with bookmarks would serve" (
+  plan: Plan,
+  first: Offset,
+  days: Offset,
+) with scenarios {
+  expected = plan.sheets(120)
+  with_file(plan.file(), () => {
+    expect run_command("zoo --from {date_at(0)} --to {date_at(120)}")
+      == CommandResult { stdout: expected.join("\n") }
+    expect run_command("zoo --from {date_at(first * 2)} --to {date_at(first * 2 + days)}")
+      == CommandResult { stdout: expected[first * 2..=first * 2 + days].join("\n") }
+  })
+}
+
+const every_feature = """
+  # A comment
+  animal "Zoë, the otter"
+    start 2027-01-04
+    feed [[herring, "1,5 kg smelt"],  # fish
+      clams,]
+    on Sat to Sun, Tue feed [ice, egg]
+    fast on Mon, 2027-01-06 to 2027-01-07
+  """
+
+test "a damaged file is either printed or rejected with one of its lines" (
+  edits: List<(u16, u8?)>,
+) {
+  var bytes = copy every_feature.bytes
+  for (position, new_byte) in edits.first_items(3) {
+    index = Int(position) % bytes.size
+    if new_byte is some(byte) { bytes[index] = byte } else { _ = bytes.remove(index) }
+  }
+
+  tasks.isolated(limits: tasks.Limits { cpu: :total(1s), memory: 1 << 28 }, () => check_file(bytes))
+}
+
+test "a file that's cut short is either printed or rejected with one of its lines" {
+  for size in 0..=every_feature.size { check_file(every_feature.bytes[..size]) }
+  expect diet_file.read_diets(every_feature).size == 1
+}
+
+fn check_file(bytes: [u8]) {
+  diets = diet_file.read_diets(bytes) catch rejected {
+    expect not rejected.problems.is_empty()
+    expect rejected.problems.all(problem => 1 <= problem.line <= bytes.split('\n').count())
+    return
+  }
+
+  for offset in 0..7 {
+    expect sheet.kitchen_sheet(diets, date_at(offset)).count("\n") == 2 + diets.size
+  }
 }
