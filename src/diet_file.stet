@@ -75,7 +75,8 @@ fn build_diet(take section: Section, edit problems: List<Problem>) -> Diet? {
     }
   }
 
-  for (line, fast) in fasts {
+  // In this order each one goes on the end of the diet's list, and nothing has to move up.
+  for (line, fast) in fasts.sorted_by(each => each.1.first) {
     // This is most likely a mistyped year, and then the animal would be fed on the intended day.
     if fast.first < built.start.day_number() {
       reason = "{section.name} has a fast before the diet starts"

@@ -1,0 +1,42 @@
+#!/bin/sh
+# Runs the built program, $PROGRAM, on large inputs. It runs in an empty folder.
+set -eu
+
+expect_equal() {
+  [ "$2" = "$3" ] || { echo "$1: expected '$3', but got '$2'"; exit 1; }
+}
+
+# A large zoo: 2,000 animals with 100 dated fasts each, for a year.
+awk 'BEGIN {
+  for (animal = 0; animal < 2000; animal++) {
+    print "animal Otter " animal "\nstart 2000-01-01\nfeed [[herring, smelt, trout], clams]"
+    print "on Sun feed [ice, egg]\nfast on Mon"
+    for (n = 99; n >= 0; n--) printf "fast on %d-%02d-15\n", 2001 + n / 4, 1 + n % 4 * 3
+  }
+}' > zoo.diet
+"$PROGRAM" zoo.diet --from 2027-01-01 --to 2027-12-31 > out
+expect_equal "rows in a year" "$(grep -c Otter out)" 730000
+expect_equal "fasts in a year" "$(grep -c FAST out)" 104000
+
+# The last date there is costs no more than any other, and is the same alone as in a range.
+"$PROGRAM" zoo.diet --from 9999-12-31 > alone
+"$PROGRAM" zoo.diet --from 9999-12-01 --to 9999-12-31 > out
+tail -n 2002 out | diff - alone
+
+# One animal with 200,000 fasts, latest first.
+awk 'BEGIN {
+  print "animal Python\nstart 1000-01-01\nfeed rat"
+  for (n = 199999; n >= 0; n--) printf "fast on %d-03-%02d\n", 1000 + n / 25, 1 + n % 25
+}' > fasts.diet
+"$PROGRAM" fasts.diet --from 8999-01-01 --to 8999-12-31 > out
+expect_equal "dated fasts in a year" "$(grep -c FAST out)" 25
+
+# Rotations nest to any depth.
+awk 'BEGIN {
+  printf "animal Deep\nstart 2027-01-01\nfeed "
+  for (n = 0; n < 1000000; n++) printf "["
+  printf "herring"
+  for (n = 0; n < 1000000; n++) printf ", hay]"
+}' > deep.diet
+"$PROGRAM" deep.diet --from 2027-01-01 --to 2027-01-02 > out
+expect_equal "deep meals" "$(awk '/Deep/ { printf "%s ", $4 }' out)" "herring hay "
