@@ -10,6 +10,7 @@ import ./sheet
 
 const bad_diet_code: u8 = 1
 const bad_usage_code: u8 = 2
+const lost_output_code: u8 = 3
 
 // Prints the daily kitchen sheets for the diets in FILE.
 data Options {
@@ -48,6 +49,9 @@ fn main() -> u8 {
     return bad_diet_code
   }
 
-  print_sheets(diets, first, last)
+  print_sheets(diets, first, last) catch e {
+    return io.report(lost_output_code, "rations: the sheets are incomplete: {e}")
+  }
+
   0
 }

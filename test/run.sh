@@ -39,6 +39,11 @@ for zone in EAST-14 WEST12; do
   head -n 1 out | grep -qE "($before|$after)\$" || { echo "in $zone: $(cat out)"; exit 1; }
 done
 
+if [ -w /dev/full ]; then
+  expect_exit 3 sh -c '"$0" zoo.diet > /dev/full' "$PROGRAM"
+  expect_text err 'the sheets are incomplete'
+fi
+
 echo '  feed hay' >> zoo.diet
 expect_exit 1 "$PROGRAM" zoo.diet
 expect_text err 'zoo.diet:4: conflicts with line 3'
