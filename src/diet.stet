@@ -132,7 +132,6 @@ fn Diet.servings_before(self, day: DayNumber, weekdays: Weekdays) -> Size {
 
   var servings = 0, counted_to: Boundary = @start.day_number()
   for at, fast in @fasts {
-    invariant @start.day_number() <= counted_to <= day
     invariant servings == @times_served(weekdays, counted_to)
     invariant every done in @fasts[..at] { min(done.last + 1, day) <= counted_to }
 
@@ -152,6 +151,7 @@ fn Diet.servings_before(self, day: DayNumber, weekdays: Weekdays) -> Size {
     counted_to = max(counted_to, min(fast.last + 1, day))
   }
 
+  // No fast is left between here and `day`.
   proof served_between_fasts(self, weekdays, counted_to, day)
   servings + weekdays.count_in(counted_to, day)
 }

@@ -40,6 +40,7 @@ pub fn Menu.meal_after(self, servings: Size) -> Str {
   // This is a loop so that rotations can nest to any depth.
   var menu: read Menu = self, turn = servings
   loop {
+    // Going down a level doesn't change which meal is due.
     invariant turn >= 0 and meal_in_turn(menu, turn) == meal_in_turn(self, servings)
 
     match menu {

@@ -91,8 +91,6 @@ proof fn tallies_count_days(weekdays: Weekdays, start: Int, end: Int) {
   if start < end {
     tallies_count_days(weekdays, start, end - 1)
     prove weekdays.exact_tally(end)
-        == weekdays.exact_tally(end - 1) + if weekdays.has_day(end - 1) { 1 } else { 0 } by {
-      cases (end + 2).floor_mod(7)
-    }
+      == weekdays.exact_tally(end - 1) + if weekdays.has_day(end - 1) { 1 } else { 0 }
   }
 }
