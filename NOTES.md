@@ -14,3 +14,16 @@
 4. A date's meal is the same whichever range is printed.
 5. A fast on a date beats a weekday's rule, and a weekday's rule beats the usual meal.
 6. Rules that this order can't settle are rejected with their line numbers, and no sheet is printed.
+
+## Other rules
+- A sheet lists every animal, in the file's order, even one whose diet hasn't started.
+- "Today" is the date in the machine's time zone.
+- Two names are the same animal if they differ only in case or in how an accent was typed.
+- Fasts on dates may overlap each other and weekly fasts, since they agree.
+- Two lines for one weekday are rejected even if they agree.
+- Each exception line has its own rotation, which its weekdays share.
+- A diet needs its `feed` line even if other rules cover the whole week.
+- A comma between two digits is rejected outside quotes, so that `1,5 kg` can't become two meals.
+- The file is UTF-8, with at least one animal. Control and text direction characters are rejected,
+  apart from tabs and LF or CR LF line ends.
+- Reading stops at the first syntax error. Conflicts are reported together, in line order.
