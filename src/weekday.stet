@@ -1,5 +1,5 @@
 // Days of the week, and counting how often they come round. A day is a date's day number.
-import time { DayNumber }
+import time { Date, DayNumber }
 
 pub table Weekday | title: Str {
   monday          | "Monday"
@@ -14,8 +14,27 @@ pub table Weekday | title: Str {
 // A day, or the day after the last that there is, where a range may end.
 pub type Boundary = Int where -719_528 <= it <= 2_932_897
 
+// A date's weekday by std's calendar. It shares no sum with this module, so it can judge them all.
+pub spec fn calendar_weekday(date: Date) -> Weekday {
+  match date.weekday() {
+    1 => :monday
+    2 => :tuesday
+    3 => :wednesday
+    4 => :thursday
+    5 => :friday
+    6 => :saturday
+    else => :sunday
+  }
+}
+
 // Day 0, which is 1970-01-01, was a Thursday.
-pub fn Weekday.on(day: DayNumber) -> Weekday { Weekday.all[(day + 3).floor_mod(7)] }
+pub fn Weekday.on(day: DayNumber) -> Weekday {
+  claim every date: Date {
+    if date.day_number() == day { result == calendar_weekday(date) }
+  }
+
+  Weekday.all[(day + 3).floor_mod(7)]
+}
 
 // Reads a name such as "Monday" or "mon", in any case.
 pub fn Weekday.parse(word: Str) -> Weekday? {
@@ -41,14 +60,26 @@ pub fn Weekdays.remove_all(edit self, others: Weekdays) {
   }
 }
 
+spec fn is_in_range(day: Int, first: Int, last: Int) -> Bool {
+  if first <= last { first <= day <= last } else { day >= first or day <= last }
+}
+
 // Adds the days from `first` to `last`, going round the weekend if need be.
 pub fn Weekdays.add_range(edit self, first: Weekday, last: Weekday) {
+  claim every weekday: Weekday {
+    @has(weekday) == ((old self).has(weekday) or is_in_range(Int(weekday), Int(first), Int(last)))
+  }
+
   for offset in 0..=(Int(last) - Int(first)).floor_mod(7) {
     @add(Weekday.all[(Int(first) + offset) % 7])
   }
 }
 
 pub spec fn Weekdays.has_day(self, day: Int) -> Bool { @is_chosen[(day + 3).floor_mod(7)] }
+
+pub proof fn has_day_follows_the_calendar(weekdays: Weekdays, date: Date) {
+  claim weekdays.has_day(date.day_number()) == weekdays.has(calendar_weekday(date))
+}
 
 // Goes through the days in `start..end` one at a time.
 pub spec fn Weekdays.counted(self, start: Int, end: Int) -> Int {

@@ -2,6 +2,15 @@ test "weekdays agree with the calendar" (date: time.Date) {
   expect Int(Weekday.on(date.day_number())) + 1 == date.weekday()
 }
 
+test "every weekday reads and prints under its own name" {
+  names = ["Monday", "Tuesday", "Wednesday", "Thursday", "Friday", "Saturday", "Sunday"]
+  for offset, name in names {
+    weekday = Weekday.on(Date { year: 2027, month: 1, day: 4 }.day_number() + offset)
+    expect weekday.title == name
+    expect Weekday.parse(name) == weekday and Weekday.parse(name[..3]) == weekday
+  }
+}
+
 test "a weekday is its name, or its first three letters" {
   expect Weekday.parse(each("Thursday", "THU", "thu")) == :thursday
   expect Weekday.parse(each("", "t", "thur", "thursdays")) is none
