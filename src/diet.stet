@@ -12,10 +12,10 @@ pub data Fast { first: DayNumber, last: DayNumber } where first <= last
 pub type Diet {
   pub readonly name: Text,
   pub readonly start: Date,
-  usual: Menu,
+  pub readonly usual: Menu,
   usual_weekdays: Weekdays = Weekdays.all(),
-  weekly: List<WeeklyRule> = [],
-  fasts: List<Fast> = [],  // These may overlap.
+  pub readonly weekly: List<WeeklyRule> = [],
+  pub readonly fasts: List<Fast> = [],  // These may overlap.
 }
   // No weekday has two rules, and the usual menu has the weekdays that have none.
   claim every weekday: Weekday {
@@ -51,6 +51,9 @@ spec fn Diet.times_served(self, weekdays: Weekdays, day: Int) -> Int {
 }
 
 pub fn Diet.new(take name: Text, start: Date, take usual: Menu) -> Diet {
+  claim result.name == old name and result.start == start and result.usual == old usual
+  claim result.weekly.is_empty() and result.fasts.is_empty()
+
   Diet { name, start, usual }
 }
 
@@ -64,6 +67,8 @@ pub fn Diet.add_weekly(edit self, take rule: WeeklyRule) {
   }
 
   claim @weekly == if succeeds { old @weekly + [old rule] } else { old @weekly }
+  claim @name == old @name and @start == old @start and @usual == old @usual
+  claim @fasts == old @fasts
 
   for weekday in Weekday.all {
     if rule.weekdays.has(weekday) and @rule_for(weekday) is some(earlier) {
@@ -79,6 +84,9 @@ pub fn Diet.add_fast(edit self, fast: Fast) {
   claim every day: Int {
     @has_dated_fast(day) == ((old self).has_dated_fast(day) or fast.first <= day <= fast.last)
   }
+
+  claim @name == old @name and @start == old @start and @usual == old @usual
+  claim @weekly == old @weekly
 
   @fasts.insert(@fasts.partition_point(other => other.first <= fast.first), fast)
 }
