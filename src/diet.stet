@@ -3,7 +3,7 @@ import time { Date, DayNumber }
 import ./menu { Menu, meal_in_turn }
 import ./weekday { Boundary, Weekday, Weekdays }
 
-pub data WeeklyRule { line: Int, weekdays: Weekdays, action: Action }
+pub data WeeklyRule { weekdays: Weekdays, action: Action }
 pub type Action = fast | feed(Menu)
 
 // A fast on given dates, which includes both its ends.
@@ -27,9 +27,6 @@ pub type Diet {
   }
 
 pub type Serving = not_started | fast | exception(Str) | usual(Str)
-
-// A weekday that already has a rule.
-pub data Clash { weekday: Weekday, earlier_line: Int }
 
 spec fn Diet.has_dated_fast(self, day: Int) -> Bool {
   any fast in @fasts { fast.first <= day <= fast.last }
@@ -62,19 +59,13 @@ fn Diet.rule_for(self, weekday: Weekday) -> read WeeklyRule? {
 }
 
 pub fn Diet.add_weekly(edit self, take rule: WeeklyRule) {
-  claim fails == any weekday in Weekday.all {
-    (old rule).weekdays.has(weekday) and (old @weekly).any(earlier => earlier.weekdays.has(weekday))
+  require every weekday in Weekday.all {
+    not (rule.weekdays.has(weekday) and @weekly.any(earlier => earlier.weekdays.has(weekday)))
   }
 
-  claim @weekly == if succeeds { old @weekly + [old rule] } else { old @weekly }
+  claim @weekly == old @weekly + [old rule]
   claim @name == old @name and @start == old @start and @usual == old @usual
   claim @fasts == old @fasts
-
-  for weekday in Weekday.all {
-    if rule.weekdays.has(weekday) and @rule_for(weekday) is some(earlier) {
-      fail Clash { weekday, earlier_line: earlier.line }
-    }
-  }
 
   @usual_weekdays.remove_all(rule.weekdays)
   @weekly.push(rule)

@@ -23,32 +23,23 @@ test "the rotation counts from the diet's start" {
   expect otter().served(6, 8) == "smelt clams trout"
 }
 
-fn weekly_rule(line: Int, days: [Weekday], take action: Action) -> WeeklyRule {
+fn weekly_rule(days: [Weekday], take action: Action) -> WeeklyRule {
   var weekdays = Weekdays.empty()
   for day in days { weekdays.add(day) }
-  WeeklyRule { line, weekdays, action }
+  WeeklyRule { weekdays, action }
 }
 
 test "every rotation waits for a weekly fast or an exception" {
   var pip = otter()
-  pip.add_weekly(weekly_rule(1, [:wednesday], :fast))
-  pip.add_weekly(weekly_rule(2, [:saturday], :feed(:meal("ice"))))
+  pip.add_weekly(weekly_rule([:wednesday], :fast))
+  pip.add_weekly(weekly_rule([:saturday], :feed(:meal("ice"))))
   expect pip.served(4, 13) == "herring clams - smelt clams ice! trout clams herring -"
 }
 
 test "an exception's own rotation moves on only on its weekdays" {
   var pip = otter()
-  pip.add_weekly(weekly_rule(1, [:monday, :friday], :feed(:rotation([:meal("a"), :meal("b")]))))
+  pip.add_weekly(weekly_rule([:monday, :friday], :feed(:rotation([:meal("a"), :meal("b")]))))
   expect pip.served(1, 11) == ". . . a! herring clams smelt b! clams trout a!"
-}
-
-test "a weekday can't have two rules" {
-  var pip = otter()
-  pip.add_weekly(weekly_rule(1, [:monday], :fast))
-  pip.add_weekly(weekly_rule(2, [:tuesday, :friday], :fast))
-  expect pip.add_weekly(
-    weekly_rule(3, [:thursday, :friday], each(Action.fast, :feed(:meal("ice"))))
-  ) fails Clash { weekday: :friday, earlier_line: 2 }
 }
 
 fn fast(first: Int, last: Int) -> Fast {
@@ -70,8 +61,8 @@ test "fasts may overlap and come in any order, and a day counts once" {
 
 test "a fast on a date beats an exception, whose rotation waits" {
   var pip = otter()
-  pip.add_weekly(weekly_rule(1, [:tuesday], :feed(:rotation([:meal("a"), :meal("b")]))))
-  pip.add_weekly(weekly_rule(2, [:wednesday], :fast))
+  pip.add_weekly(weekly_rule([:tuesday], :feed(:rotation([:meal("a"), :meal("b")]))))
+  pip.add_weekly(weekly_rule([:wednesday], :fast))
   pip.add_fast(fast(12, 13))
   expect pip.served(4, 19)
     == "herring a! - clams smelt clams trout clams - - herring clams smelt clams trout b!"

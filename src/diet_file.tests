@@ -38,6 +38,36 @@ test "two rules for one weekday are rejected with both their lines" {
     ]
 }
 
+test "a weekday can't have two rules" {
+  third = each("fast on Thu, Fri", "on Thu, Fri feed ice")
+  expect problems_in("{pip}fast on Mon\nfast on Tue, Fri\n{third}")
+    == ["6: conflicts with line 5: Pip has two rules for Friday"]
+}
+
+test "a line that's in conflict still conflicts with later ones" {
+  expect problems_in("{pip}on Mon feed b\nfast on Mon, Tue\non Tue feed c") == [
+    "5: conflicts with line 4: Pip has two rules for Monday",
+    "6: conflicts with line 5: Pip has two rules for Tuesday",
+  ]
+}
+
+test "a line is reported for each weekday that it conflicts on" {
+  expect problems_in("{pip}on Tue, Wed feed b\non Mon feed c\nfast on Mon to Thu") == [
+    "6: conflicts with line 5: Pip has two rules for Monday",
+    "6: conflicts with line 4: Pip has two rules for Tuesday",
+    "6: conflicts with line 4: Pip has two rules for Wednesday",
+  ]
+}
+
+test "a missing line doesn't hide a conflict" {
+  expect problems_in("animal Bo\nfeed hay\nfast on Mon\non Mon feed egg")
+    == ["1: Bo has no `start` line", "4: conflicts with line 3: Bo has two rules for Monday"]
+  expect problems_in("animal Bo\nfast on 2026-01-01, 2026-01-02\nstart 2027-01-04") == [
+    "1: Bo has no `feed` line",
+    "2: conflicts with line 3: Bo has a fast before the diet starts",
+  ]
+}
+
 test "fasts on dates may overlap each other and any weekday's rule" {
   rules = "on Tue feed egg\nfast on Wed, 2027-01-04\nfast on 2027-01-04 to 2027-01-06"
   expect problems_in("{pip}{rules}").is_empty()
