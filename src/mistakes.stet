@@ -1,10 +1,27 @@
 // Finds the statements that conflict or are missing, in a file whose syntax is right.
 import unicode
 import ./syntax { Rule, Section, Statement }
+import ./validity {
+  has_no_second_diet, is_same_animal, is_second_diet, lists_second_diets, is_valid_file,
+  has_line_about, has_no_early_fast, has_no_repeat, is_mistake_in, is_valid_section,
+  lists_early_fasts, lists_missing_lines, lists_mistakes_in, lists_repeats,
+}
 import ./weekday { Weekday }
 
 // What only one line of a diet may settle.
 pub type Topic = start | feed | weekday(Weekday)
+
+const topics: [Topic; 9] = [
+  :start,
+  :feed,
+  :weekday(:monday),
+  :weekday(:tuesday),
+  :weekday(:wednesday),
+  :weekday(:thursday),
+  :weekday(:friday),
+  :weekday(:saturday),
+  :weekday(:sunday),
+]
 
 pub data Mistake { line: Int, animal: Text, fault: Fault }
 
@@ -17,6 +34,15 @@ pub type Fault =
 
 // Returns every mistake, in the order of their lines. No mistake hides another.
 pub fn find_mistakes(sections: [Section]) -> List<Mistake> {
+  claim result.is_empty() == is_valid_file(sections)
+  claim every mistake in result {
+    is_second_diet(sections, mistake) or any section in sections { is_mistake_in(section, mistake) }
+  }
+
+  claim lists_second_diets(result, sections)
+  claim every section in sections { lists_mistakes_in(result, section) }
+  claim every i in 1..result.size { result[i - 1].line <= result[i].line }
+
   var mistakes = repeated_animals(sections)
   for section in sections { mistakes.append(mistakes_in(section)) }
   mistakes.sort_by(mistake => mistake.line)
@@ -24,8 +50,28 @@ pub fn find_mistakes(sections: [Section]) -> List<Mistake> {
 }
 
 fn repeated_animals(sections: [Section]) -> List<Mistake> {
+  claim result.is_empty() == has_no_second_diet(sections)
+  claim every mistake in result { is_second_diet(sections, mistake) }
+  claim lists_second_diets(result, sections)
+
   var first_with_name = Map<Text, Size>(), mistakes = List<Mistake>()
   for at, section in sections {
+    invariant every key, first in first_with_name {
+      first < at and unicode.name_key(sections[first].name) == key
+    }
+
+    invariant every done in 0..at { first_with_name.has(unicode.name_key(sections[done].name)) }
+    invariant every mistake in mistakes { is_second_diet(sections, mistake) }
+    invariant every later in 0..at {
+      every earlier in 0..later {
+        if is_same_animal(sections, earlier, later) {
+          any mistake in mistakes {
+            mistake.line == sections[later].line and mistake.fault is :second_diet(_)
+          }
+        }
+      }
+    }
+
     first = first_with_name.get_or_insert(unicode.name_key(section.name), at)
     if first != at {
       fault = Fault.second_diet(sections[first].line)
@@ -37,12 +83,35 @@ fn repeated_animals(sections: [Section]) -> List<Mistake> {
 }
 
 fn mistakes_in(section: Section) -> List<Mistake> {
-  var mistakes = missing_lines(section) + repeats(section, :start) + repeats(section, :feed)
-  for weekday in Weekday.all { mistakes.append(repeats(section, :weekday(weekday))) }
-  mistakes + early_fasts(section)
+  claim result.is_empty() == is_valid_section(section)
+  claim every mistake in result { is_mistake_in(section, mistake) }
+  claim lists_mistakes_in(result, section)
+
+  missing_lines(section) + all_repeats(section) + early_fasts(section)
+}
+
+fn all_repeats(section: Section) -> List<Mistake> {
+  claim result.is_empty() == every topic: Topic { has_no_repeat(section, topic) }
+  claim every mistake in result { is_mistake_in(section, mistake) }
+  claim every topic: Topic { lists_repeats(result, section, topic) }
+
+  var mistakes = List<Mistake>()
+  for at, topic in topics {
+    invariant mistakes.is_empty() == every done in topics[..at] { has_no_repeat(section, done) }
+    invariant every done in topics[..at] { lists_repeats(mistakes, section, done) }
+
+    mistakes.append(repeats(section, topic))
+  }
+
+  prove every topic: Topic { topics.has(topic) }
+  mistakes
 }
 
 fn missing_lines(section: Section) -> List<Mistake> {
+  claim result.is_empty() == (has_line_about(section, :start) and has_line_about(section, :feed))
+  claim lists_missing_lines(result, section)
+  claim every mistake in result { is_mistake_in(section, mistake) }
+
   var mistakes = List<Mistake>()
   if not section.statements.any(statement => statement.rule is :start(_)) {
     mistakes.push(Mistake { line: section.line, animal: section.name, fault: :no_start })
@@ -65,6 +134,10 @@ table settles(rule: Rule, topic: Topic) -> Bool {
 
 // Sets each later line about a topic against the first one.
 fn repeats(section: Section, topic: Topic) -> List<Mistake> {
+  claim result.is_empty() == has_no_repeat(section, topic)
+  claim every mistake in result { is_mistake_in(section, mistake) }
+  claim lists_repeats(result, section, topic)
+
   first = section.statements.find_where(statement => settles(statement.rule, topic)) else return []
   fault = Fault.settled_twice(topic, section.statements[first].line)
   var mistakes = List<Mistake>()
@@ -79,6 +152,10 @@ fn repeats(section: Section, topic: Topic) -> List<Mistake> {
 
 // Such a fast is most likely a mistyped year, and then the animal would be fed on the intended day.
 fn early_fasts(section: Section) -> List<Mistake> {
+  claim if has_no_repeat(section, :start) { result.is_empty() == has_no_early_fast(section) }
+  claim lists_early_fasts(result, section)
+  claim every mistake in result { is_mistake_in(section, mistake) }
+
   some(Statement { line: start_line, rule: :start(start) }) =
     section.statements.first_where(statement => statement.rule is :start(_)) else return []
   fault = Fault.fast_before_start(start_line)

@@ -1,0 +1,147 @@
+// What makes a diet file valid, for claims to use. None of this runs.
+import unicode
+import ./mistakes { Mistake, Topic }
+import ./syntax { Rule, Section }
+
+pub spec fn is_about(rule: Rule, topic: Topic) -> Bool {
+  match topic {
+    :start => rule is :start(_)
+    :feed => rule is :feed(_)
+    :weekday(weekday) => (rule is :exception(weekdays, _) and weekdays.has(weekday))
+      or (rule is :fast(days) and days.weekdays.has(weekday))
+  }
+}
+
+pub spec fn has_line_about(section: Section, topic: Topic) -> Bool {
+  any statement in section.statements { is_about(statement.rule, topic) }
+}
+
+// Whether the statement at `later` is about a topic that the one at `earlier` has settled.
+pub spec fn is_repeat(section: Section, topic: Topic, earlier: Int, later: Int) -> Bool {
+  0 <= earlier < later < section.statements.size
+    and is_about(section.statements[earlier].rule, topic)
+    and is_about(section.statements[later].rule, topic)
+}
+
+pub spec fn fasts_before(fasting: Rule, starting: Rule) -> Bool {
+  fasting is :fast(days)
+    and starting is :start(start)
+    and any fast in days.dates { fast.first < start.day_number() }
+}
+
+pub spec fn is_valid_section(section: Section) -> Bool {
+  has_line_about(section, :start)
+    and has_line_about(section, :feed)
+    and every topic: Topic { has_no_repeat(section, topic) }
+    and has_no_early_fast(section)
+}
+
+pub spec fn has_no_repeat(section: Section, topic: Topic) -> Bool {
+  every later in 0..section.statements.size {
+    every earlier in 0..later { not is_repeat(section, topic, earlier, later) }
+  }
+}
+
+pub spec fn has_no_early_fast(section: Section) -> Bool {
+  every fasting in section.statements {
+    every starting in section.statements { not fasts_before(fasting.rule, starting.rule) }
+  }
+}
+
+// Whether the section has this mistake, on the very lines that it names.
+pub spec fn is_mistake_in(section: Section, mistake: Mistake) -> Bool {
+  statements = section.statements
+  mistake.animal == section.name and match mistake.fault {
+    :no_start => mistake.line == section.line and not has_line_about(section, :start)
+    :no_feed => mistake.line == section.line and not has_line_about(section, :feed)
+    :settled_twice(topic, first_line) => any later in 0..statements.size {
+      statements[later].line == mistake.line and any earlier in 0..later {
+        statements[earlier].line == first_line and is_repeat(section, topic, earlier, later)
+      }
+    }
+    :fast_before_start(start_line) => any fasting in statements {
+      fasting.line == mistake.line and any starting in statements {
+        starting.line == start_line and fasts_before(fasting.rule, starting.rule)
+      }
+    }
+    :second_diet(_) => false
+  }
+}
+
+// Whether each line that repeats a topic is among the mistakes, for that topic.
+pub spec fn lists_repeats(mistakes: [Mistake], section: Section, topic: Topic) -> Bool {
+  every later in 0..section.statements.size {
+    every earlier in 0..later {
+      if is_repeat(section, topic, earlier, later) {
+        any mistake in mistakes {
+          mistake.line == section.statements[later].line
+            and mistake.fault is :settled_twice(listed, _)
+            and listed == topic
+        }
+      }
+    }
+  }
+}
+
+pub spec fn lists_missing_lines(mistakes: [Mistake], section: Section) -> Bool {
+  (has_line_about(section, :start)
+      or any mistake in mistakes { mistake.line == section.line and mistake.fault is :no_start })
+    and (has_line_about(section, :feed)
+      or any mistake in mistakes { mistake.line == section.line and mistake.fault is :no_feed })
+}
+
+// A diet with two `start` lines has no one start to be before.
+pub spec fn lists_early_fasts(mistakes: [Mistake], section: Section) -> Bool {
+  not has_no_repeat(section, :start) or every fasting in section.statements {
+    every starting in section.statements {
+      if fasts_before(fasting.rule, starting.rule) {
+        any mistake in mistakes {
+          mistake.line == fasting.line and mistake.fault is :fast_before_start(_)
+        }
+      }
+    }
+  }
+}
+
+pub spec fn lists_mistakes_in(mistakes: [Mistake], section: Section) -> Bool {
+  lists_missing_lines(mistakes, section)
+    and lists_early_fasts(mistakes, section)
+    and every topic: Topic { lists_repeats(mistakes, section, topic) }
+}
+
+pub spec fn is_same_animal(sections: [Section], earlier: Int, later: Int) -> Bool {
+  0 <= earlier < later < sections.size
+    and unicode.name_key(sections[earlier].name) == unicode.name_key(sections[later].name)
+}
+
+pub spec fn has_no_second_diet(sections: [Section]) -> Bool {
+  every later in 0..sections.size {
+    every earlier in 0..later { not is_same_animal(sections, earlier, later) }
+  }
+}
+
+pub spec fn is_second_diet(sections: [Section], mistake: Mistake) -> Bool {
+  mistake.fault is :second_diet(first_line) and any later in 0..sections.size {
+    sections[later].line == mistake.line
+      and sections[later].name == mistake.animal
+      and any earlier in 0..later {
+        sections[earlier].line == first_line and is_same_animal(sections, earlier, later)
+      }
+  }
+}
+
+pub spec fn lists_second_diets(mistakes: [Mistake], sections: [Section]) -> Bool {
+  every later in 0..sections.size {
+    every earlier in 0..later {
+      if is_same_animal(sections, earlier, later) {
+        any mistake in mistakes {
+          mistake.line == sections[later].line and mistake.fault is :second_diet(_)
+        }
+      }
+    }
+  }
+}
+
+pub spec fn is_valid_file(sections: [Section]) -> Bool {
+  has_no_second_diet(sections) and every section in sections { is_valid_section(section) }
+}
