@@ -28,7 +28,7 @@ pub type Diet {
 
 pub type Serving = not_started | fast | exception(Str) | usual(Str)
 
-spec fn Diet.has_dated_fast(self, day: Int) -> Bool {
+pub spec fn Diet.has_dated_fast(self, day: Int) -> Bool {
   any fast in @fasts { fast.first <= day <= fast.last }
 }
 
@@ -59,7 +59,7 @@ fn Diet.rule_for(self, weekday: Weekday) -> read WeeklyRule? {
 }
 
 pub fn Diet.add_weekly(edit self, take rule: WeeklyRule) {
-  require every weekday in Weekday.all {
+  proved require every weekday in Weekday.all {
     not (rule.weekdays.has(weekday) and @weekly.any(earlier => earlier.weekdays.has(weekday)))
   }
 

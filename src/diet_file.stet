@@ -2,13 +2,54 @@
 import ./diet { Diet, Fast, WeeklyRule }
 import ./mistakes { Mistake, find_mistakes }
 import ./source { Problem }
-import ./syntax { Section, Statement }
+import ./syntax { Rule, Section, Statement }
+import ./validity { has_no_repeat, is_about, is_repeat, is_valid_file, is_valid_section }
+import ./weekday { Weekday }
 
 // The problems are in the order of their lines.
 pub data Rejected { problems: List<Problem> }
 
+// The rule that a statement gives for weekdays, if it names any.
+pub spec fn weekly_rule_in(rule: Rule) -> WeeklyRule? {
+  match rule {
+    :exception(weekdays, menu) => WeeklyRule { weekdays, action: :feed(menu) }
+    :fast(days) if not days.weekdays.is_empty() => WeeklyRule {
+      weekdays: days.weekdays,
+      action: :fast,
+    }
+    else => none
+  }
+}
+
+pub spec fn has_fast_dated(statements: [Statement], day: Int) -> Bool {
+  any statement in statements {
+    statement.rule is :fast(days) and any fast in days.dates { fast.first <= day <= fast.last }
+  }
+}
+
+// Whether a diet has all that a section says, and nothing else.
+pub spec fn is_diet_of(built: Diet, section: Section) -> Bool {
+  statements = section.statements
+  built.name == section.name
+    and every statement in statements {
+      (if statement.rule is :start(start) { built.start == start })
+        and (if statement.rule is :feed(usual) { built.usual == usual })
+    }
+    and built.weekly == statements.filter_map(statement => weekly_rule_in(statement.rule))
+    and every day: Int { built.has_dated_fast(day) == has_fast_dated(statements, day) }
+}
+
 // Reading stops at a syntax error. Otherwise it goes on, to report other mistakes too.
 pub fn read_diets(bytes: [u8]) -> List<Diet> {
+  claim if syntax.parse(bytes) fails _ { fails }
+  claim if syntax.parse(bytes) returns sections {
+    succeeds == (sections.size > 0 and is_valid_file(sections))
+  }
+
+  claim if succeeds and syntax.parse(bytes) returns sections {
+    result.size == sections.size and every at, built in result { is_diet_of(built, sections[at]) }
+  }
+
   sections = syntax.parse(bytes) catch problem { fail Rejected { problems: [problem] } }
   if sections.is_empty() {
     fail Rejected { problems: [Problem { line: 1, message: "the file has no animals" }] }
@@ -42,28 +83,85 @@ fn explain(mistake: Mistake) -> Problem {
 
 fn conflict(other_line: Int, reason: Str) -> Text { "conflicts with line {other_line}: {reason}" }
 
-// The section has no mistakes.
 fn build_diet(section: Section) -> Diet {
+  proved require is_valid_section(section)
+  claim is_diet_of(result, section)
+
   some(:start(start)) = section.statements.first_where(each => each.rule is :start(_))?.rule
     else panic("a diet with no `start` line was rejected")
   some(:feed(usual)) = section.statements.first_where(each => each.rule is :feed(_))?.rule
     else panic("a diet with no `feed` line was rejected")
-  var built = Diet.new(section.name, start, usual), fasts = List<Fast>()
-  for statement in section.statements {
+  var built = Diet.new(section.name, start, usual)
+  add_weekly_rules(edit built, section)
+  add_dated_fasts(edit built, section.statements)
+  built
+}
+
+fn add_weekly_rules(edit built: Diet, section: Section) {
+  proved require built.weekly.is_empty()
+  proved require every weekday: Weekday { has_no_repeat(section, :weekday(weekday)) }
+  claim built.weekly == section.statements.filter_map(statement => weekly_rule_in(statement.rule))
+  claim built.name == old built.name and built.start == old built.start
+  claim built.usual == old built.usual and built.fasts == old built.fasts
+
+  for at, statement in section.statements {
+    invariant built.weekly == section.statements[..at].filter_map(done => weekly_rule_in(done.rule))
+
+    // A weekday that has a rule is in no later statement.
+    invariant every weekday: Weekday {
+      if built.weekly.any(rule => rule.weekdays.has(weekday)) {
+        every later in at..section.statements.size {
+          not is_about(section.statements[later].rule, :weekday(weekday))
+        }
+      }
+    }
+
+    prove every weekday: Weekday {
+      every later in at + 1..section.statements.size {
+        not is_repeat(section, :weekday(weekday), at, later)
+      }
+    }
+
     match statement.rule {
       :start(_) | :feed(_) => {}
       :exception(weekdays, menu) => built.add_weekly(WeeklyRule { weekdays, action: :feed(menu) })
-      :fast(days) => {
-        if not days.weekdays.is_empty() {
-          built.add_weekly(WeeklyRule { weekdays: days.weekdays, action: :fast })
-        }
-
-        fasts.extend(days.dates)
+      :fast(days) => if not days.weekdays.is_empty() {
+        built.add_weekly(WeeklyRule { weekdays: days.weekdays, action: :fast })
       }
     }
   }
+}
+
+fn add_dated_fasts(edit built: Diet, statements: [Statement]) {
+  proved require built.fasts.is_empty()
+  claim every day: Int { built.has_dated_fast(day) == has_fast_dated(statements, day) }
+  claim built.name == old built.name and built.start == old built.start
+  claim built.usual == old built.usual and built.weekly == old built.weekly
 
   // In this order each one goes on the end of the diet's list, and nothing has to move up.
-  for fast in fasts.sorted_by(each => each.first) { built.add_fast(fast) }
-  built
+  fasts = dated_fasts(statements).sorted_by(fast => fast.first)
+  for at, fast in fasts {
+    invariant every day: Int {
+      built.has_dated_fast(day) == any done in fasts[..at] { done.first <= day <= done.last }
+    }
+
+    built.add_fast(fast)
+  }
+}
+
+fn dated_fasts(statements: [Statement]) -> List<Fast> {
+  claim every day: Int {
+    has_fast_dated(statements, day) == any fast in result { fast.first <= day <= fast.last }
+  }
+
+  var fasts = List<Fast>()
+  for at, statement in statements {
+    invariant every day: Int {
+      has_fast_dated(statements[..at], day) == any fast in fasts { fast.first <= day <= fast.last }
+    }
+
+    if statement.rule is :fast(days) { fasts.extend(days.dates) }
+  }
+
+  fasts
 }
