@@ -50,6 +50,14 @@ pub fn read_diets(bytes: [u8]) -> List<Diet> {
     result.size == sections.size and every at, built in result { is_diet_of(built, sections[at]) }
   }
 
+  // Each mistake is reported, in its order.
+  claim if fails Rejected { problems }
+      and syntax.parse(bytes) returns sections
+      and sections.size > 0 {
+    found = find_mistakes(sections)
+    problems.size == found.size and every at, problem in problems { problem == explain(found[at]) }
+  }
+
   sections = syntax.parse(bytes) catch problem { fail Rejected { problems: [problem] } }
   if sections.is_empty() {
     fail Rejected { problems: [Problem { line: 1, message: "the file has no animals" }] }
@@ -66,6 +74,13 @@ pub fn read_diets(bytes: [u8]) -> List<Diet> {
 }
 
 fn explain(mistake: Mistake) -> Problem {
+  claim result.line == mistake.line
+  claim if mistake.fault is :settled_twice(_, other)
+      | :fast_before_start(other)
+      | :second_diet(other) {
+    result.message.starts_with("conflicts with line {other}: {mistake.animal} ")
+  }
+
   animal = mistake.animal
   message = match mistake.fault {
     :no_start => "{animal} has no `start` line"
@@ -86,6 +101,7 @@ fn conflict(other_line: Int, reason: Str) -> Text { "conflicts with line {other_
 fn build_diet(section: Section) -> Diet {
   proved require is_valid_section(section)
   claim is_diet_of(result, section)
+  claim never panics
 
   some(:start(start)) = section.statements.first_where(each => each.rule is :start(_))?.rule
     else panic("a diet with no `start` line was rejected")
