@@ -2,11 +2,17 @@
 import time { Date }
 import unicode
 import ./diet { Diet }
-import ./weekday { Weekday }
+import ./diet_file { has_fast_dated, is_diet_of }
+import ./syntax { Section }
+import ./weekday { Weekday, calendar_weekday }
 
 // Returns the sheet for one date. Every animal has a row, so that none seems to be forgotten, but
 // only a meal has a box to tick.
 pub fn kitchen_sheet(diets: [Diet], date: Date) -> Text {
+  spec heading = "Kitchen sheet for {calendar_weekday(date).title} {date}"
+  spec body = unicode.format_table(diets.map(animal => row(animal, date)), [])
+  claim result == "{heading}\n{"=".repeat(heading.size)}\n{body}"
+
   title = "Kitchen sheet for {weekday_title(date)} {date}"
   rows = diets.map(each => row(each, date))
   "{title}\n{"=".repeat(title.size)}\n{unicode.format_table(rows, [])}"
@@ -15,10 +21,37 @@ pub fn kitchen_sheet(diets: [Diet], date: Date) -> Text {
 fn weekday_title(date: Date) -> Str { Weekday.on(date.day_number()).title }
 
 fn row(animal: Diet, date: Date) -> List<Text> {
+  claim result.size == 3 and result[1] == animal.name
+  claim match animal.serving_on(date) {
+    :not_started => result[0] == "" and result[2] == "(diet starts {animal.start})"
+    :fast => result[0] == "" and result[2] == "FAST: serve nothing"
+    :exception(meal) =>
+      result[0] == "[ ]" and result[2] == "{meal}  ({calendar_weekday(date).title} exception)"
+    :usual(meal) => result[0] == "[ ]" and result[2] == meal
+  }
+
   match animal.serving_on(date) {
     :not_started => ["", animal.name, "(diet starts {animal.start})"]
     :fast => ["", animal.name, "FAST: serve nothing"]
     :exception(meal) => ["[ ]", animal.name, "{meal}  ({weekday_title(date)} exception)"]
     :usual(meal) => ["[ ]", animal.name, meal]
   }
+}
+
+spec fn asks_for_fast(section: Section, date: Date) -> Bool {
+  has_fast_dated(section.statements, date.day_number()) or any statement in section.statements {
+    statement.rule is :fast(days) and days.weekdays.has(calendar_weekday(date))
+  }
+}
+
+// From the keeper's lines to the kitchen's row: an animal is never fed on a day that its lines make
+// a fast, and never goes without on another.
+pub proof fn rows_keep_the_fasts(section: Section, animal: Diet, date: Date) {
+  require is_diet_of(animal, section)
+  claim if date >= animal.start and asks_for_fast(section, date) {
+    row(animal, date)[0] == "" and row(animal, date)[2] == "FAST: serve nothing"
+  }
+
+  claim (row(animal, date)[0] == "[ ]")
+    == (date >= animal.start and not asks_for_fast(section, date))
 }
