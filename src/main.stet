@@ -23,16 +23,40 @@ Options is cli.Cli { file as "FILE", from as "--from DATE", to as "--to DATE" }
 
 fn today() -> Date { zone.local(system.time_zone()).to_local(Clock.now()).date }
 
+// A date's sheet, after the blank line that parts it from the one before.
+fn page(diets: [Diet], date: Date, is_first: Bool) -> Text {
+  claim result == (if is_first { "" } else { "\n" }) + sheet.kitchen_sheet(diets, date)
+
+  text = sheet.kitchen_sheet(diets, date)
+  if is_first { text } else { "\n{text}" }
+}
+
 fn print_sheets(diets: [Diet], first: Date, last: Date) {
-  io.with_stdout(add => {
-    for day in first.day_number()..=last.day_number() {
-      if day > first.day_number() { add("\n") }
-      add(sheet.kitchen_sheet(diets, Date.from_day_number(day)))
-    }
-  })
+  // Each date's sheet is printed once, in order, and the range decides only where blank lines go.
+  claim if succeeds {
+    io.printed() == first.through(last).flat_map(date => page(diets, date, date == first).bytes)
+  }
+
+  dates = first.through(last)
+  io.with_stdout(add => for date in dates { add(page(diets, date, date == first)) })
 }
 
 fn main() -> u8 {
+  // Sheets are printed just when the file is accepted, for its diets and the dates asked for.
+  claim before print_sheets(printed, _, _) {
+    any diet_file.read_diets(_) returned accepted { printed == accepted }
+  }
+
+  claim before print_sheets(_, from, to) {
+    any cli.read<Options>(_, _, _, _, _) returned asked {
+      (asked.from is none or asked.from == from) and to == (asked.to else from)
+    }
+  }
+
+  claim after diet_file.read_diets(_) returned _ { print_sheets called }
+  claim if diet_file.read_diets failed _ { result == 1 and print_sheets never called }
+  claim never uses Stdout except [print_sheets, cli.read, cli.report]
+
   options = cli.read<Options>("rations") catch e { return cli.report(e) }
   first = (options.from else today()) catch e { return io.report(bad_usage_code, "rations: {e}") }
   last = options.to else first
