@@ -40,6 +40,11 @@ test "a # that touches a word is part of the meal" {
     == "2: put a space after # for a comment, or put the meal in quotes"
 }
 
+test "any kind of space after a # begins a comment" {
+  space = each(" ", "\t", "\u{a0}", "\u{3000}")
+  expect written(parsed("[hay #{space}no oats, bran\n]")) == "[<hay>]"
+}
+
 test "a missing meal is rejected" {
   expect problem_in(each("", "[]", "[a,,b]", "[,]", "[a, []]", "\nhay")) == "1: expected a meal"
   expect problem_in(`" "`) == "1: there's nothing in these quotes"

@@ -25,7 +25,8 @@ pub fn Source.is_at_digit(self) -> Bool { @input.peek() is some('0'..='9') }
 fn Source.is_at_comment(self) -> Bool {
   after_mark = @input.rest.strip_prefix("#") else return false
   after = after_mark.trim_start_chars("#")
-  after.is_empty() or after[0].is_space()
+  (next, _) = after.decode_char(0) else return true
+  next.is_space()
 }
 
 fn Source.skip_spaces(edit self) {
