@@ -1,0 +1,143 @@
+// Writes statements in the ways that README.md allows, and expects the parser to give them back.
+// The proofs begin at what the parser returns, so they can't see a statement that it gets wrong.
+import time { Date }
+import ./diet { Fast }
+import ./menu { Menu }
+import ./model { Length, Offset, Shape, date_at }
+import ./syntax { Days, Rule, Section, Statement }
+import ./weekday { Weekday, Weekdays }
+
+type Line =
+  | animal
+  | start(Offset)
+  | feed(Shape)
+  | exception(Span, Spans, Shape)
+  | fast(Day, MoreDays)
+
+type Span = one(Weekday) | range(Weekday, Weekday)
+type Spans = List<Span> where it.size <= 2
+type Day = weekly(Span) | dated(Offset, Length)
+type MoreDays = List<Day> where it.size <= 3
+
+table Gap  | text: Str {
+  newline  | "\n"
+  windows  | "\r\n"
+  blank    | "\n\n\t"
+  comment  | "  # fast on Mon, [\n  "
+  disabled | "\n# feed \"hay\n"
+}
+
+data Style { gap: Gap, is_terse: Bool, is_quoted: Bool, spans_lines: Bool }
+
+// Each method writes something, and returns what it should be read as.
+type Writer { text: Text = "", style: Style }
+
+fn Writer.line(self) -> Int { @text.count("\n") + 1 }
+
+fn Writer.word(edit self, word: Str) {
+  @text += if @style.is_terse { "{word.upper_ascii()} " } else { "{word} " }
+}
+
+// Each name and meal is different, so that one in the wrong place shows.
+fn Writer.label(edit self) -> Text {
+  label = if @style.is_quoted { "fast, [{@text.size}] # é" } else { "{@text.size} g pellet #5" }
+  @text += if @style.is_quoted { "\"{label}\"" } else { label }
+  label
+}
+
+fn Writer.date(edit self, offset: Int) -> Date {
+  @word("{date_at(offset)}")
+  date_at(offset)
+}
+
+fn Writer.menu(edit self, shape: Shape) -> Menu {
+  :rotation(first, rest) = shape else return :meal(@label())
+  gap = if @style.spans_lines { @style.gap.text } else { " " }
+  @text += "[{gap}"
+  var entries: List<Menu> = [@menu(first)]
+  for entry in rest {
+    @text += ",{gap}"
+    entries.push(@menu(entry))
+  }
+
+  @text += if @style.spans_lines { ",{gap}]" } else { "]" }
+  :rotation(entries)
+}
+
+fn Writer.weekday(edit self, weekday: Weekday) -> Weekday {
+  @word(if @style.is_terse { weekday.title[..3] } else { weekday.title })
+  weekday
+}
+
+fn Writer.days(edit self, days: [Day]) -> Days {
+  var weekdays = Weekdays.empty(), dates = List<Fast>()
+  for index, day in days {
+    if index > 0 { @text += ", " }
+    match day {
+      :weekly(:one(weekday)) => weekdays.add(@weekday(weekday))
+      :weekly(:range(first, last)) => {
+        var next = @weekday(first)
+        @word("to")
+        weekdays.add(@weekday(last))
+        while next != last {
+          weekdays.add(next)
+          next = Weekday.all[(Int(next) + 1) % 7]
+        }
+      }
+      :dated(offset, length) => {
+        first = @date(offset)
+        if length > 0 { @word("to") }
+        last = if length > 0 { @date(offset + length) } else { first }
+        dates.push(Fast { first: first.day_number(), last: last.day_number() })
+      }
+    }
+  }
+
+  Days { weekdays, dates }
+}
+
+// Returns none for an `animal` line, and leaves its name to the caller.
+fn Writer.rule(edit self, line: Line) -> Rule? {
+  match line {
+    :animal => {
+      @word("animal")
+      none
+    }
+    :start(offset) => {
+      @word("start")
+      :start(@date(offset))
+    }
+    :feed(shape) => {
+      @word("feed")
+      :feed(@menu(shape))
+    }
+    :exception(first, rest, shape) => {
+      @word("on")
+      days = @days([Day.weekly(first)] + rest.map(span => Day.weekly(span)))
+      @word("feed")
+      :exception(days.weekdays, @menu(shape))
+    }
+    :fast(first, rest) => {
+      @word("fast on")
+      :fast(@days([first] + rest))
+    }
+  }
+}
+
+test "each statement is read as written, for its own animal and with its own line" (
+  style: Style,
+  lines: List<(Line, Style)>,
+) {
+  var writer = Writer { style }, sections = List<Section>()
+  for (written, line_style) in [(Line.animal, style)] + lines {
+    writer.style = line_style
+    writer.text += line_style.gap.text
+    line = writer.line()
+    match writer.rule(written) {
+      some(rule) => sections[sections.size - 1].statements.push(Statement { line, rule })
+      none => sections.push(Section { line, name: writer.label() })
+    }
+  }
+
+  expect syntax.parse(writer.text) == sections
+}
