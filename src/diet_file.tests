@@ -77,3 +77,54 @@ test "a fast before the diet starts is rejected with both lines" {
   expect problems_in("{pip}fast on {each("2026-01-12", "2027-01-03 to 2027-01-05")}")
     == ["4: conflicts with line 2: Pip has a fast before the diet starts"]
 }
+
+test "names that differ only in case or in how an accent was typed are one animal" {
+  rules = "\nstart 2027-01-04\nfeed hay\n"
+  name = each("ZOË", "Zoe\u{308}", "zoë")
+  expect problems_in("animal Zoë{rules}animal {name}{rules}")
+    == ["4: conflicts with line 1: {name} has two diets"]
+  expect problems_in("animal Zoë{rules}animal Zoe{rules}").is_empty()
+}
+
+// What each line settles is written out by hand, in the words of its message.
+table Sample   | text: Str                 | settles: Str {
+  start        | "start 2027-01-04"        | "`start` lines"
+  feed         | "feed hay"                | "`feed` lines"
+  monday       | "on Mon feed egg"         | "rules for Monday"
+  long_weekend | "on Sun to Mon feed ice"  | "rules for Monday,rules for Sunday"
+  sunday_fast  | "fast on Sun, 2027-01-04" | "rules for Sunday"
+  early_fast   | "fast on 2027-01-03"      | ""
+}
+
+fn expected_problems(lines: [Sample]) -> List<Text> {
+  var problems = List<Text>()
+  if not lines.has(:start) { problems.push("1: Pip has no `start` line") }
+  if not lines.has(:feed) { problems.push("1: Pip has no `feed` line") }
+  for at, line in lines {
+    for topic in line.settles.split(',').filter(topic => topic != "") {
+      if lines[..at].find_where(earlier => earlier.settles.contains(topic)) is some(first) {
+        problems.push("{at + 2}: conflicts with line {first + 2}: Pip has two {topic}")
+      }
+    }
+
+    if line == :early_fast and lines.find(:start) is some(start) {
+      problems.push(
+        "{at + 2}: conflicts with line {start + 2}: Pip has a fast before the diet starts"
+      )
+    }
+  }
+
+  problems
+}
+
+fn check_every_file_from(lines: [Sample], more: Int) {
+  expect problems_in("animal Pip\n{lines.map(line => line.text).join("\n")}")
+    == expected_problems(lines)
+  if more > 0 {
+    for next in Sample.all { check_every_file_from(lines + [next], more - 1) }
+  }
+}
+
+test "every short diet gets just the messages that a reader of its lines would give" {
+  check_every_file_from([], 5)
+}

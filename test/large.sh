@@ -31,6 +31,14 @@ awk 'BEGIN {
 "$PROGRAM" fasts.diet --from 8999-01-01 --to 8999-12-31 > out
 expect_equal "dated fasts in a year" "$(grep -c FAST out)" 25
 
+# Every conflict is reported, however many lines come before the one that it conflicts with.
+awk 'BEGIN { for (n = 0; n < 50000; n++) print "fast on Mon" }' >> fasts.diet
+code=0
+"$PROGRAM" fasts.diet > out 2> err || code=$?
+expect_equal "exit code for conflicts" "$code" 1
+expect_equal "conflicts" "$(grep -c 'conflicts with line 200004: .* Monday$' err)" 49999
+test ! -s out
+
 # Rotations nest to any depth.
 awk 'BEGIN {
   printf "animal Deep\nstart 2027-01-01\nfeed "
