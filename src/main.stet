@@ -34,11 +34,15 @@ fn page(diets: [Diet], date: Date, is_first: Bool) -> Text {
 fn print_sheets(diets: [Diet], first: Date, last: Date) {
   // Each date's sheet is printed once, in order, and the range decides only where blank lines go.
   claim if succeeds {
-    io.printed() == first.through(last).flat_map(date => page(diets, date, date == first).bytes)
+    io.printed() == range_list(first.day_number(), last.day_number() + 1)
+      .flat_map(day => page(diets, time.date_of_epoch_day(day), day == first.day_number()).bytes)
   }
 
-  dates = first.through(last)
-  io.with_stdout(add => for date in dates { add(page(diets, date, date == first)) })
+  io.with_stdout(add => {
+    for day in first.day_number()..last.day_number() + 1 {
+      add(page(diets, Date.from_day_number(day), day == first.day_number()))
+    }
+  })
 }
 
 fn main() -> u8 {
