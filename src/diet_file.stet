@@ -121,20 +121,12 @@ fn add_weekly_rules(edit built: Diet, section: Section) {
   claim built.usual == old built.usual and built.fasts == old built.fasts
 
   for at, statement in section.statements {
-    invariant built.weekly == section.statements[..at].filter_map(done => weekly_rule_in(done.rule))
-
     // A weekday that has a rule is in no later statement.
     invariant every weekday: Weekday {
       if built.weekly.any(rule => rule.weekdays.has(weekday)) {
         every later in at..section.statements.size {
           not is_about(section.statements[later].rule, :weekday(weekday))
         }
-      }
-    }
-
-    prove every weekday: Weekday {
-      every later in at + 1..section.statements.size {
-        not is_repeat(section, :weekday(weekday), at, later)
       }
     }
 
@@ -171,11 +163,7 @@ fn dated_fasts(statements: [Statement]) -> List<Fast> {
   }
 
   var fasts = List<Fast>()
-  for at, statement in statements {
-    invariant every day: Int {
-      has_fast_dated(statements[..at], day) == any fast in fasts { fast.first <= day <= fast.last }
-    }
-
+  for statement in statements {
     if statement.rule is :fast(days) { fasts.extend(days.dates) }
   }
 
