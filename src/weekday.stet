@@ -44,15 +44,27 @@ pub fn Weekday.parse(word: Str) -> Weekday? {
 
 pub type Weekdays { is_chosen: [Bool; 7] = [false; 7] }
 
-pub fn Weekdays.empty() -> Weekdays { Weekdays {} }
+pub fn Weekdays.empty() -> Weekdays {
+  claim every weekday: Weekday { not result.has(weekday) }
+
+  Weekdays {}
+}
 
 pub fn Weekdays.all() -> Weekdays { Weekdays { is_chosen: [true; 7] } }
 
-pub fn Weekdays.is_empty(self) -> Bool { not @is_chosen.has(true) }
+pub fn Weekdays.is_empty(self) -> Bool {
+  claim result == not Weekday.all.any(weekday => @has(weekday))
+
+  not @is_chosen.has(true)
+}
 
 pub fn Weekdays.has(self, weekday: Weekday) -> Bool { @is_chosen[Int(weekday)] }
 
-pub fn Weekdays.add(edit self, weekday: Weekday) { @is_chosen[Int(weekday)] = true }
+pub fn Weekdays.add(edit self, weekday: Weekday) {
+  claim every other: Weekday { @has(other) == (other == weekday or (old self).has(other)) }
+
+  @is_chosen[Int(weekday)] = true
+}
 
 pub fn Weekdays.remove_all(edit self, others: Weekdays) {
   for index in 0..7 {
