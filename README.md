@@ -81,13 +81,35 @@ change a menu or a weekday's rule, move `start` to the day of the change, and de
 
 ## What's proved and what's tested
 
-These are proved for every diet and date, once the diet has been read:
-- Nothing is served on a fasting day, and from the start every other day has a meal.
-- The meal comes from the rule that the precedence picks, and no weekday has two rules.
-- Each rotation, at every depth, goes on from where it was last served. The meal depends only on the
-  diet and the date.
+The proofs begin at the statements that the parser returns, and end at the cells of each row and the
+order of the printed sheets. These are proved for all statements and dates:
+- **Rejections.** A file whose syntax is right is accepted just when it has an animal, each animal
+  has a `start` and a `feed` line, and nothing conflicts. Each conflict that's reported is between
+  the two lines that it names. Every line that conflicts with an earlier one is reported, and so is
+  every fast before a diet's start if it has just one, all in line order.
+  [src/validity.stet](src/validity.stet) defines these terms.
+- **Diets.** Each animal's diet has its own name, start and usual menu, and every fast and exception
+  that's written for it, with their days and menus. It has no others.
+- **Meals.** Nothing is served on a fasting day, and from the start every other day has a meal. The
+  meal comes from the rule that the precedence picks, and no weekday has two rules. Each rotation,
+  at every depth, goes on from where it was last served.
+- **Weekdays.** A date's weekday is the one that the standard library's calendar gives.
+- **Rows.** A sheet has a row for each animal, in the file's order, with its name and what it's
+  served that day. From the start, a fast's row says `FAST: serve nothing` and has no box, and every
+  other day's has a box and the meal.
+- **Printing.** Unless writing fails, each date in the range gets its sheet once, in order, and that
+  sheet depends only on the diets and the date. A rejected file prints no sheet, and exits with 1.
 
-Reading the file, the other rejections and their line numbers, which weekday a date falls on, and
-printing the sheets are only tested. The tests compare whole sheets, over different ranges, with a
-plain day-by-day model, and try damaged and very large files. Indexes and arithmetic that aren't
-proved safe are checked at run time.
+The proofs say nothing about a run that panics or runs out of memory. Indexes and arithmetic that
+aren't proved safe are checked at run time.
+
+These are only tested:
+- **Parsing,** which includes syntax errors, each statement's line number, and the weekdays' names.
+  Generated statements are written in many styles and read back, and damaged files are tried.
+- **The rest of a rejection:** the words for what's wrong, and printing them. They're compared with
+  a plain model's for every diet of up to five lines, drawn from six samples.
+- **The standard library's part:** lining up the columns, and which names count as the same.
+- **The command line,** finding today's date, reading the file, and the other exit codes.
+
+Whole sheets, over different ranges, are also compared with a plain day-by-day model, and very large
+files are run through the built tool.
