@@ -52,6 +52,12 @@ test "a sheet points out fasts and exceptions" with scenarios {
   })
 }
 
+test "a tab in quotes is a space on the sheet" with scenarios {
+  with_file("animal \"Lion,\told\"\nstart 2027-01-04\nfeed \"1,5\tkg beef\"", () => {
+    expect run_command("zoo --from 2027-01-04").stdout.lines()[2] == "[ ]  Lion, old  1,5 kg beef"
+  })
+}
+
 test "the range begins today, and is one day long, unless it's given" with scenarios {
   with_file(zoo, () => {
     now = time.date(Clock.now())
