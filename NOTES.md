@@ -25,7 +25,7 @@
 - A diet needs its `feed` line even if other rules cover the whole week.
 - A comma between two digits is rejected outside quotes, so that `1,5 kg` can't become two meals.
 - The file is UTF-8, with at least one animal. Control and text direction characters are rejected,
-  apart from tabs and LF or CR LF line ends.
+  apart from tabs, which count as spaces, and LF or CR LF line ends.
 - Reading stops at the first syntax error. Otherwise all conflicts and missing lines are reported
   together, in line order.
 - A line is reported once for each weekday that it conflicts on, against the first line that names

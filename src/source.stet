@@ -92,5 +92,5 @@ pub fn Source.quoted(edit self) -> Text? {
   if not @eat("\"") { fail @problem("this quote isn't closed") }
   if text.chars.all(c => c.is_space()) { fail @problem("there's nothing in these quotes") }
 
-  text
+  text.replace("\t", " ")  // A sheet's columns can't hold a tab.
 }
