@@ -68,3 +68,8 @@ test "a rule isn't taken for a meal" {
   expect problem_in("[a,\nfast on Monday,\nb]")
     == "2: a meal that begins with `fast` needs quotes, and a rule can't be inside the [ on line 1"
 }
+
+test "a number in another script isn't split into two meals" {
+  expect problem_in(each("[١,٥ kg fish]", "[hay, １,０００ g fish]"))
+    == "1: a comma between digits is unclear: put a space after it, or use quotes"
+}
