@@ -1,5 +1,6 @@
 // The words, comments and line numbers of a diet file.
 import scan
+import unicode
 
 // A mistake in the file.
 pub data Problem { line: Int, message: Text }
@@ -62,9 +63,8 @@ pub fn Source.word(edit self) -> Text {
 
 // Without this, "[1,5 kg fish]" would be a rotation of "1" and "5 kg fish".
 fn is_split_number(before: Str, after: Str) -> Bool {
-  [.., last] = before.bytes else return false
-  [',', next, ..] = after.bytes else return false
-  last.is_digit() and next.is_digit()
+  (next, _) = after.strip_prefix(",")?.decode_char(0) else return false
+  unicode.is_digit(next) and before.char_list() is [.., last] and unicode.is_digit(last)
 }
 
 // Consumes a word if it comes next, in any case, and returns whether it did.
