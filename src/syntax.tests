@@ -30,6 +30,16 @@ test "what isn't plain text is rejected" {
   expect problem_in("animal Pip\u{2028}feed clams") == "1: remove the hidden character U+2028"
 }
 
+test "an invisible character can't be a meal, or turn a comment, a rule or a number into meals" {
+  menu = each(
+    "[hay, oats,\u{200b}]",
+    "[hay, \u{200b}# no oats, bran\n]",
+    "[hay, \u{200b}fast on Monday]",
+    "[1\u{200b},5 kg fish]",
+  )
+  expect problem_in("animal Pip\nfeed {menu}") == "2: remove the hidden character U+200B"
+}
+
 test "a malformed statement is rejected" {
   expect problem_in("\nfeed clams") == "2: expected an `animal` line before this"
   expect problem_in(each("otter Pip", "]", "#note"))
