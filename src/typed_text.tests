@@ -1,6 +1,7 @@
 // Keepers type and paste all kinds of text. The proofs take names and meals as the parser gives
 // them, so these tests check that what a keeper sees in the file is what the kitchen gets.
 import time { Date }
+import unicode
 import ./diet_file
 import ./sheet
 
@@ -29,4 +30,36 @@ test "a character in quotes is printed as it looks, unless it can't be" {
       expect found == some(["[ ]  é{shown}é  à{shown}à"])
     }
   }
+}
+
+const sample = """
+  animal Zoë
+  start 2027-01-04
+  feed [ [1 kg hay,"2,5 kg oats"],\u{a0}# no bran, ever
+    pâté #\u{3000}or egg, raw
+  ,]
+  fast on Wed
+  """
+
+fn visible(text: Str) -> Text {
+  unicode.split_where(text, c => unicode.is_default_ignorable(c)).join("")
+}
+
+test "an invisible character anywhere is rejected, or the sheets look the same" {
+  expected = rows(sample, 7) else panic("the sample is valid")
+  for code in 0..0x10000 {
+    c = Char.of(u32(code)) else continue
+    if not unicode.is_default_ignorable(c) { continue }
+    for count in 0..=sample.char_count() {
+      before = sample.first_chars(count)
+      if rows("{before}{c}{sample[before.size..]}", 7) is some(found) {
+        expect found.map(row => visible(row)) == expected
+      }
+    }
+  }
+}
+
+test "the invisible characters that spell a word or an emoji are kept" {
+  meal = each("ماهی\u{200c}ها", "ปลา\u{200b}ทู", "അവന്\u{200d}", "❤\u{fe0f}\u{200d}🔥")
+  expect rows("animal Pip\nstart {monday}\nfeed {meal}", 1) == some(["[ ]  Pip  {meal}"])
 }
