@@ -23,9 +23,13 @@
 - Two lines for one weekday are rejected even if they agree.
 - Each exception line has its own rotation, which its weekdays share.
 - A diet needs its `feed` line even if other rules cover the whole week.
-- A comma between two digits is rejected outside quotes, so that `1,5 kg` can't become two meals.
+- A comma between two digits of any script is rejected outside quotes, so that `1,5 kg` can't become
+  two meals.
 - The file is UTF-8, with at least one animal. Control and text direction characters are rejected,
   apart from tabs, which count as spaces, and LF or CR LF line ends.
+- An invisible character, such as a zero-width space or a soft hyphen, is rejected at the start of a
+  line and after a space, a digit or any ASCII character. Elsewhere it's kept, since emoji and some
+  scripts need it. The file may begin with a byte-order mark.
 - Reading stops at the first syntax error. Otherwise all conflicts and missing lines are reported
   together, in line order.
 - A line is reported once for each weekday that it conflicts on, against the first line that names

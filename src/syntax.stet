@@ -1,5 +1,6 @@
 // Reads a diet file into statements. Whether they make sense together is for the diet_file module.
 import time { Date }
+import unicode
 import ./diet { Fast }
 import ./menu { Menu }
 import ./parse_menu { read_menu }
@@ -37,13 +38,16 @@ fn checked_text(bytes: [u8]) -> Text {
     line = index + 1
     decoded = (raw.strip_suffix("\r") else raw).utf8()
       else fail Problem { line, message: "this line isn't UTF-8 text" }
+    var previous: Char = '\n'
     for c in decoded.chars {
-      if c.is_unsafe_to_print() and c != '\t' {
+      if (c.is_unsafe_to_print() and c != '\t') or is_stray_invisible(previous, c) {
         fail Problem {
           line,
           message: "remove the hidden character U+{Int(c).hex(4).upper_ascii()}",
         }
       }
+
+      previous = c
     }
 
     if index > 0 { text.push('\n') }
@@ -51,6 +55,13 @@ fn checked_text(bytes: [u8]) -> Text {
   }
 
   text
+}
+
+// Emoji and scripts such as Persian are spelled with invisible characters. Anywhere else, one could
+// be a blank meal, or hide a comment, a keyword or a number from the parser.
+fn is_stray_invisible(previous: Char, c: Char) -> Bool {
+  unicode.is_default_ignorable(c)
+    and (Int(previous) < 0x80 or previous.is_space() or unicode.is_digit(previous))
 }
 
 fn read_statement(edit input: Source, edit sections: List<Section>) {
