@@ -86,6 +86,13 @@ test "names that differ only in case or in how an accent was typed are one anima
   expect problems_in("animal Zoë{rules}animal Zoe{rules}").is_empty()
 }
 
+test "spaces and invisible characters don't make a second animal" {
+  rules = "\nstart 2027-01-04\nfeed hay\n"
+  name = each("Zoë  the otter", "Zoë\u{a0}the otter", "Zoë\u{200b} the otter")
+  expect problems_in("animal Zoë  the otter{rules}animal \"{name}\"{rules}fast on Mon")
+    == ["4: conflicts with line 1: {name} has two diets"]
+}
+
 // What each line settles is written out by hand, in the words of its message.
 table Sample   | text: Str                 | settles: Str {
   start        | "start 2027-01-04"        | "`start` lines"
