@@ -63,3 +63,55 @@ test "the invisible characters that spell a word or an emoji are kept" {
   meal = each("ماهی\u{200c}ها", "ปลา\u{200b}ทู", "അവന്\u{200d}", "❤\u{fe0f}\u{200d}🔥")
   expect rows("animal Pip\nstart {monday}\nfeed {meal}", 1) == some(["[ ]  Pip  {meal}"])
 }
+
+table Word | plain: Str | capitals: Str | pasted: Str {
+  zoe      | "Zoë"      | "ZOË"         | "Zoe\u{308}\u{200b}"
+  other    | "Zoe"      | "ZOE"         | "zoe"
+  one      | "1"        | "1"           | "1"
+  eleven   | "11"       | "11"          | "11"
+  heart    | "❤"        | "❤"           | "❤\u{fe0f}"
+}
+
+table Space | text: Str {
+  single    | " "
+  doubled   | "  "
+  tab       | "\t"
+  no_break  | "\u{a0}"
+}
+
+type Spelling = plain | capitals | pasted
+data Typing { spelling: Spelling, space: Space, is_quoted: Bool, is_padded: Bool }
+
+fn Typing.name(self, words: [Word]) -> Text {
+  var name = words
+    .map(word => match @spelling {
+      :plain => word.plain
+      :capitals => word.capitals
+      :pasted => word.pasted
+    })
+    .join(@space.text)
+  if @is_padded { name = "{@space.text}{name}{@space.text}" }
+  if @is_quoted { "\"{name}\"" } else { name }
+}
+
+test "two names are one animal just when they have the same words, however they're typed" (
+  first: Typing,
+  second: Typing,
+) {
+  names: List<List<Word>> = [
+    [:zoe],
+    [:other],
+    [:eleven],
+    [:one, :one],
+    [:zoe, :one],
+    [:one, :zoe],
+    [:zoe, :heart, :eleven],
+  ]
+  rules = "\nstart {monday}\nfeed hay\n"
+  for words in names {
+    for other_words in names {
+      file = "animal {first.name(words)}{rules}animal {second.name(other_words)}{rules}"
+      expect (rows(file, 1) is none) == (words == other_words)
+    }
+  }
+}
