@@ -18,7 +18,8 @@
 ## Other rules
 - A sheet lists every animal, in the file's order, even one whose diet hasn't started.
 - "Today" is the date in the machine's time zone.
-- Two names are the same animal if they differ only in case or in how an accent was typed.
+- Two names are the same animal if they differ only in case, in how an accent or a space was typed,
+  or in invisible characters. Case follows Unicode's default rules, which don't pair Turkish İ with i.
 - Fasts on dates may overlap each other and weekly fasts, since they agree.
 - Two lines for one weekday are rejected even if they agree.
 - Each exception line has its own rotation, which its weekdays share.

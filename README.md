@@ -108,7 +108,8 @@ These are only tested:
   Generated statements are written in many styles and read back, and damaged files are tried.
 - **The rest of a rejection:** the words for what's wrong, and printing them. They're compared with
   a plain model's for every diet of up to five lines, drawn from six samples.
-- **The standard library's part:** lining up the columns, and which names count as the same.
+- **Which names count as the same.** Names are typed in many ways, and compared.
+- **Lining up the columns,** which the standard library does.
 - **The command line,** finding today's date, reading the file, and the other exit codes.
 
 Whole sheets, over different ranges, are also compared with a plain day-by-day model, and very large

@@ -49,6 +49,12 @@ pub fn find_mistakes(sections: [Section]) -> List<Mistake> {
   mistakes
 }
 
+// Names that the kitchen would read as one animal's have the same key.
+pub fn animal_key(name: Str) -> Text {
+  visible = unicode.split_where(name, c => unicode.is_default_ignorable(c)).join("")
+  unicode.name_key(unicode.words(visible).join(" "))
+}
+
 fn repeated_animals(sections: [Section]) -> List<Mistake> {
   claim result.is_empty() == has_no_second_diet(sections)
   claim every mistake in result { is_second_diet(sections, mistake) }
@@ -57,10 +63,10 @@ fn repeated_animals(sections: [Section]) -> List<Mistake> {
   var first_with_name = Map<Text, Size>(), mistakes = List<Mistake>()
   for at, section in sections {
     invariant every key, first in first_with_name {
-      first < at and unicode.name_key(sections[first].name) == key
+      first < at and animal_key(sections[first].name) == key
     }
 
-    invariant every done in 0..at { first_with_name.has(unicode.name_key(sections[done].name)) }
+    invariant every done in 0..at { first_with_name.has(animal_key(sections[done].name)) }
     invariant every mistake in mistakes { is_second_diet(sections, mistake) }
     invariant every later in 0..at {
       every earlier in 0..later {
@@ -72,7 +78,7 @@ fn repeated_animals(sections: [Section]) -> List<Mistake> {
       }
     }
 
-    first = first_with_name.get_or_insert(unicode.name_key(section.name), at)
+    first = first_with_name.get_or_insert(animal_key(section.name), at)
     if first != at {
       fault = Fault.second_diet(sections[first].line)
       mistakes.push(Mistake { line: section.line, animal: section.name, fault })

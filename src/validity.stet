@@ -1,6 +1,5 @@
 // What makes a diet file valid, for claims to use. None of this runs.
-import unicode
-import ./mistakes { Mistake, Topic }
+import ./mistakes { Mistake, Topic, animal_key }
 import ./syntax { Rule, Section }
 
 pub spec fn is_about(rule: Rule, topic: Topic) -> Bool {
@@ -111,7 +110,7 @@ pub spec fn lists_mistakes_in(mistakes: [Mistake], section: Section) -> Bool {
 
 pub spec fn is_same_animal(sections: [Section], earlier: Int, later: Int) -> Bool {
   0 <= earlier < later < sections.size
-    and unicode.name_key(sections[earlier].name) == unicode.name_key(sections[later].name)
+    and animal_key(sections[earlier].name) == animal_key(sections[later].name)
 }
 
 pub spec fn has_no_second_diet(sections: [Section]) -> Bool {
