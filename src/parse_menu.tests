@@ -73,3 +73,8 @@ test "a number in another script isn't split into two meals" {
   expect problem_in(each("[١,٥ kg fish]", "[hay, １,０００ g fish]"))
     == "1: a comma between digits is unclear: put a space after it, or use quotes"
 }
+
+test "a meal isn't split at a comma inside quotation marks" {
+  expect problem_in(each("[“beef, lean”, horse]", `[2 kg "beef, lean", horse]`))
+    == "1: a quotation mark is left open: put straight \"quotes\" around the whole name or meal"
+}
