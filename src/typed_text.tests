@@ -115,3 +115,26 @@ test "two names are one animal just when they have the same words, however they'
     }
   }
 }
+
+test "what's between quotation marks is printed whole, or the file is rejected" {
+  marks = each(`""`, "“”", "„“", "””", "«»", "»«", `“"`).char_list()
+  cut = each("", ",", " #", "], [")
+  label = "{each("", "2 kg ")}{marks[0]}beef{cut} lean{marks[1]}"
+  is_quoted = label.starts_with("\"")
+  shown = if is_quoted { label.trim_chars("\"") } else { label[..] }
+  as_meal = rows("animal Pip\nstart {monday}\nfeed [[{label}\n]]", 1)
+  as_name = rows("animal {label}\nstart {monday}\nfeed hay", 1)
+  if is_quoted or cut == "" {
+    expect as_meal == some(["[ ]  Pip  {shown}"])
+    expect as_name == some(["[ ]  {shown}  hay"])
+  } else {
+    expect as_meal is none
+    expect as_name is none
+  }
+}
+
+test "a mark for inches or inside a word doesn't open a quotation" {
+  meal = each(`2" cubes`, "½” cubes", `2 ק"ג`)
+  expect rows("animal Pip\nstart {monday}\nfeed [{meal}, hay]", 2)
+    == some(["[ ]  Pip  {meal}", "[ ]  Pip  hay"])
+}
