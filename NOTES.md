@@ -26,6 +26,8 @@
 - A diet needs its `feed` line even if other rules cover the whole week.
 - A comma between two digits of any script is rejected outside quotes, so that `1,5 kg` can't become
   two meals.
+- Only straight quotes around a whole name or meal quote it. Any other double quotation mark is
+  text, but one that begins a word is rejected unless it's closed before that name or meal ends.
 - The file is UTF-8, with at least one animal. Control and text direction characters are rejected,
   apart from tabs, which count as spaces, and LF or CR LF line ends.
 - An invisible character, such as a zero-width space or a soft hyphen, is rejected at the start of a

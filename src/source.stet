@@ -80,9 +80,30 @@ pub fn Source.words(edit self) -> List<Text> {
   var words = List<Text>()
   loop {
     word = @word()
-    if word.is_empty() { return words }
+    if word.is_empty() { break }
     words.push(word)
   }
+
+  if leaves_quote_open(words) {
+    fail @problem(
+      "a quotation mark is left open: put straight \"quotes\" around the whole name or meal"
+    )
+  }
+
+  words
+}
+
+// Without this, [“beef, lean”] would be a rotation of two meals. Only a mark that begins a word
+// opens a quotation, since one after a number means inches.
+fn leaves_quote_open(words: [Text]) -> Bool {
+  var is_open = false
+  for word in words {
+    for at, c in word.char_list() {
+      if c is '"' | '“' | '”' | '„' | '«' | '»' { is_open = not is_open and at == 0 }
+    }
+  }
+
+  is_open
 }
 
 // Returns what's between a pair of quotes, or none if no quote comes next.
