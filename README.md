@@ -99,6 +99,8 @@ order of the printed sheets. These are proved for all statements and dates:
   other day's has a box and the meal.
 - **Printing.** Unless writing fails, each date in the range gets its sheet once, in order, and that
   sheet depends only on the diets and the date. A rejected file prints no sheet, and exits with 1.
+  A range that's given in order isn't refused, all that's read of the file is parsed, and a run whose
+  sheets can't be written doesn't exit with 0.
 
 The proofs say nothing about a run that panics or runs out of memory. Indexes and arithmetic that
 aren't proved safe are checked at run time.

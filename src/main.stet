@@ -61,6 +61,21 @@ fn main() -> u8 {
   claim if diet_file.read_diets failed _ { result == 1 and print_sheets never called }
   claim never uses Stdout except [print_sheets, cli.read, cli.report]
 
+  // A range that's given in order isn't refused, and all that's read of the file is parsed.
+  claim cli.read<Options> called
+  claim after cli.read<Options>(_, _, _, _, _) returned asked {
+    if asked.from is some(from) and from <= (asked.to else from) { io.read called }
+  }
+
+  claim after io.read(_, _) returned _ { diet_file.read_diets called }
+  claim before diet_file.read_diets(parsed) {
+    any io.read(_, _) returned contents { parsed == contents }
+  }
+
+  // No sheet is printed twice, and none is missing after an exit with 0, unless it's for --help.
+  claim print_sheets.calls.size <= 1
+  claim if result == 0 { cli.read<Options> failed _ or print_sheets returned _ }
+
   options = cli.read<Options>("rations") catch e { return cli.report(e) }
   first = (options.from else today()) catch e { return io.report(bad_usage_code, "rations: {e}") }
   last = options.to else first
