@@ -3,8 +3,12 @@
 ## Open questions
 - **Should a diet be able to change from a given date?** SPEC.md gives each diet one start, so every
   rule counts from there. Adding a weekday rule, or deleting a past fast, therefore changes where
-  the rotations stand today. For now a keeper who wants a clean break moves `start`.
+  the rotations stand today. Moving `start` restarts them, so an animal skips meals unless the
+  keeper turns each rotation by hand. The alternative is to let a rule say when it begins and ends.
 - **Are fasting days weekdays or dates?** SPEC.md doesn't say, so both can be written.
+- **Should more likely slips be rejected?** A meal is any text, and a comma in a rotation ends it.
+  So `fruit (apple, pear)`, `'beef, lean'` and `hay #no oats, bran` are two meals each there, and
+  `feed ice on Sunday` serves "ice on Sunday" every day. Rejecting them would mean more quotes.
 
 ## Rules that must always hold
 1. Nothing is served on a fasting day.

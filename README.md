@@ -62,7 +62,7 @@ and 3 if the sheets can't be written.
 - A **meal** or a name is any text on one line. Put it in `"quotes"` if it has a comma or a bracket.
   A meal also needs them if it begins with `#` or with the first word of one of the lines above.
 - **Days** are a list of days and ranges, such as `Mon, Friday to Sunday, 2027-01-12 to 2027-01-14`.
-- A **comment** begins at a `#` that has spaces around it, or begins a line with `# `. So
+- A **comment** begins at a `#` that begins a word, and has a space or the line's end after it. So
   `pellet #5` is a meal. Indentation doesn't matter, and nor does a keyword's or a weekday's case.
 
 **A rotation moves on only when it's served.** That includes the outermost one, which waits out
@@ -78,6 +78,7 @@ before the start. If the example ended with `on Thu feed 1 chicken`, you'd see:
 
 **Changing a diet.** Meals are worked out afresh from `start`, so leave past fasts in the file. To
 change a menu or a weekday's rule, move `start` to the day of the change, and delete earlier fasts.
+That restarts every rotation, so also turn each one to begin with the entry that's due next.
 
 ## What's proved and what's tested
 

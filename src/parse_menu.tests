@@ -40,6 +40,10 @@ test "a # that touches a word is part of the meal" {
     == "2: put a space after # for a comment, or put the meal in quotes"
 }
 
+test "a comment may follow a comma, a bracket or a quote directly" {
+  expect written(parsed("[# a, b\nhay,# c, d\n\"oats\"#\n]")) == "[<hay> <oats>]"
+}
+
 test "any kind of space after a # begins a comment" {
   space = each(" ", "\t", "\u{a0}", "\u{3000}")
   expect written(parsed("[hay #{space}no oats, bran\n]")) == "[<hay>]"
