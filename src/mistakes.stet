@@ -44,7 +44,12 @@ pub fn find_mistakes(sections: [Section]) -> List<Mistake> {
   claim every i in 1..result.size { result[i - 1].line <= result[i].line }
 
   var mistakes = repeated_animals(sections)
-  for section in sections { mistakes.append(mistakes_in(section)) }
+  for at, section in sections {
+    invariant every done in sections[..at] { lists_mistakes_in(mistakes, done) }
+
+    mistakes.append(mistakes_in(section))
+  }
+
   mistakes.sort_by(mistake => mistake.line)
   mistakes
 }
