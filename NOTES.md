@@ -6,8 +6,8 @@
   the rotations stand today. Moving `start` restarts them, so an animal skips meals unless the
   keeper turns each rotation by hand. The alternative is to let a rule say when it begins and ends.
 - **Are fasting days weekdays or dates?** SPEC.md doesn't say, so both can be written.
-- **Should more likely slips be rejected?** A meal is any text, and a comma in a rotation ends it.
-  So `fruit (apple, pear)`, `'beef, lean'` and `hay #no oats, bran` are two meals each there, and
+- **Should meals that look like slips be rejected?** A meal is any text up to a comma.
+  So `fruit (apple, pear)`, `'beef, lean'` and `hay #no oats, bran` are two meals each in a rotation, and
   `feed ice on Sunday` serves "ice on Sunday" every day. Rejecting them would mean more quotes.
 
 ## Rules that must always hold
