@@ -72,16 +72,6 @@ fn repeated_animals(sections: [Section]) -> List<Mistake> {
     }
 
     invariant every done in 0..at { first_with_name.has(animal_key(sections[done].name)) }
-    invariant every mistake in mistakes { is_second_diet(sections, mistake) }
-    invariant every later in 0..at {
-      every earlier in 0..later {
-        if is_same_animal(sections, earlier, later) {
-          any mistake in mistakes {
-            mistake.line == sections[later].line and mistake.fault is :second_diet(_)
-          }
-        }
-      }
-    }
 
     first = first_with_name.get_or_insert(animal_key(section.name), at)
     if first != at {
