@@ -150,3 +150,19 @@ fn check_file(bytes: [u8]) {
     expect sheet.kitchen_sheet(diets, date_at(offset)).count("\n") == 2 + diets.size
   }
 }
+
+fn expect_rejected_at(line: Int, rules: Str) {
+  with_file("animal Tam\nstart 2027-01-04\n{rules}\n", () => {
+    run = run_command("zoo --from 2027-01-04 --to 2027-01-06")
+    expect run.stdout == ""
+    expect run.exit_code == 1 and run.stderr.starts_with("zoo:{line}: ")
+  })
+}
+
+test "a schedule isn't served as a meal" with scenarios {
+  (line, rules) = each(
+    (3, "feed 1 rat on Sunday"),
+    (6, "feed hay\non Friday feed [\nmelon,\n[figs, cake (ON 2027-01-08)],\n]"),
+  )
+  expect_rejected_at(line, rules)
+}
