@@ -1,0 +1,80 @@
+// A slip in a meal is rejected wherever the meal is, and any other text is served as it's written.
+// The proofs count any text as a meal, so they can't see either go wrong.
+import time { Date }
+import ./diet_file
+import ./sheet
+
+const monday = Date { year: 2027, month: 1, day: 4 }
+
+// Where Monday's meal is written, and what follows it on the sheet.
+table Place | before: Str                   | after: Str     | line: Int | note: Str {
+  usual     | "feed "                       | ""             | 3         | ""
+  rotation  | "feed ["                      | ", hay]"       | 3         | ""
+  exception | "feed hay\non Mon feed "      | ""             | 4         | "  (Monday exception)"
+  nested    | "feed hay\non Mon feed [\n[[" | "]\n], hay\n]" | 5         | "  (Monday exception)"
+}
+
+// Returns Monday's row, or the file's problems.
+fn Place.outcome(self, meal: Str) -> Text {
+  diets = diet_file.read_diets(
+    "animal Pip\nstart {monday}\n{@before}{meal}{@after}"
+  ) catch rejected {
+    return rejected.problems.map(problem => "{problem.line}: {problem.message}").join("\n")
+  }
+
+  sheet.kitchen_sheet(diets, monday).lines()[2]
+}
+
+fn expect_served(meal: Str) {
+  for place in Place.all { expect place.outcome(meal) == "[ ]  Pip  {meal}{place.note}" }
+}
+
+fn expect_served_only_in_quotes(meal: Str, message: Str) {
+  for place in Place.all {
+    expect place.outcome(meal) == "{place.line}: {message}"
+    expect place.outcome("\"{meal}\"") == "[ ]  Pip  {meal}{place.note}"
+  }
+}
+
+const schedule_message =
+  "a schedule is written as `on Sunday feed ...`, and quotes keep this text as a meal"
+
+const weekdays: [Str; 7] = [
+  "Monday", "Tuesday", "Wednesday", "Thursday", "Friday", "Saturday", "Sunday",
+]
+
+test "`on` before any weekday is a schedule, in any case and anywhere in a meal" {
+  name = each(weekdays)
+  phrase = "on {each("{name}", "{name}s", "{name[..3]}")}"
+  for typed in [phrase, phrase.lower_ascii(), phrase.upper_ascii()] {
+    for meal in ["1 rat {typed}", "({typed}) 1 rat", "beef on the bone on {typed} only"] {
+      expect_served_only_in_quotes(meal, schedule_message)
+    }
+  }
+}
+
+test "`on` before any real date is a schedule" (date: Date) {
+  expect_served_only_in_quotes("cake on {date}", schedule_message)
+}
+
+test "a schedule's two words may have ASCII punctuation at their ends, and nothing else" {
+  punctuation = "!\"#$%&'()*+-./:;<=>?@\\^_`\{|}~"  // A comma or a bracket would end the meal.
+  mark = each("{punctuation}09AZazé…’".char_list())
+  for phrase in ["-{mark}on Sundays", "on{mark} Sundays", "on -{mark}Sun", "on 2028-02-29{mark}."] {
+    meal = "rat {phrase} )}"  // This closes any ( or {, so the schedule is the only slip.
+    if punctuation.contains("{mark}") {
+      expect_served_only_in_quotes(meal, schedule_message)
+    } else {
+      expect_served(meal)
+    }
+  }
+}
+
+test "what only resembles a schedule is a meal" {
+  expect_served(each("beef on the bone", "seeds on sunflower head", "Sunday roast", "skin on"))
+  expect_served(each("melon Sunday", "rat on a Sunday", "rat on - Sunday", "rat on-Sunday"))
+  expect_served(
+    "rat on {each("s", "Su", "Suns", "Tues", "Sundayss", "Sunday's hay", "sun-dried figs")}"
+  )
+  expect_served("cake on {each("2027-02-29", "2027-13-01", "2027-1-8", "8/1/2027", "2027")}")
+}
