@@ -7,8 +7,8 @@
   keeper turns each rotation by hand. The alternative is to let a rule say when it begins and ends.
 - **Are fasting days weekdays or dates?** SPEC.md doesn't say, so both can be written.
 - **Should meals that look like slips be rejected?** A meal is any text up to a comma.
-  So `fruit (apple, pear)`, `'beef, lean'` and `hay #no oats, bran` are two meals each in a rotation, and
-  `feed ice on Sunday` serves "ice on Sunday" every day. Rejecting them would mean more quotes.
+  So `fruit (apple, pear)`, `'beef, lean'` and `hay #no oats, bran` are two meals each in a rotation.
+  Rejecting them would mean more quotes.
 
 ## Rules that must always hold
 1. Nothing is served on a fasting day.
@@ -18,6 +18,7 @@
 4. A date's meal is the same whichever range is printed.
 5. A fast on a date beats a weekday's rule, and a weekday's rule beats the usual meal.
 6. Rules that this order can't settle are rejected with their line numbers, and no sheet is printed.
+7. A meal in straight double quotes is never rejected as a slip, and is served whole.
 
 ## Other rules
 - A sheet lists every animal, in the file's order, even one whose diet hasn't started.

@@ -65,6 +65,11 @@ and 3 if the sheets can't be written.
 - A **comment** begins at a `#` that begins a word, and has a space or the line's end after it. So
   `pellet #5` is a meal. Indentation doesn't matter, and nor does a keyword's or a weekday's case.
 
+**Slips.** Unless it's in straight double quotes, a meal is rejected with its line if it has:
+- **A schedule,** as in `1 rat on Sunday`: the word `on`, directly followed by a weekday (`Sunday`,
+  `Sundays` or `Sun`) or a real date. Case doesn't matter, and nor does ASCII punctuation at either
+  end of those two words. Write `on Sunday feed 1 rat`.
+
 **A rotation moves on only when it's served.** That includes the outermost one, which waits out
 fasts and exceptions, and a rotation in an exception. Above, Pip's trout was due on Friday, and comes
 on Saturday.

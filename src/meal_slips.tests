@@ -32,6 +32,7 @@ fn expect_served(meal: Str) {
 fn expect_served_only_in_quotes(meal: Str, message: Str) {
   for place in Place.all {
     expect place.outcome(meal) == "{place.line}: {message}"
+    if meal.has('"') { continue }  // Quotes can't hold a straight double quote.
     expect place.outcome("\"{meal}\"") == "[ ]  Pip  {meal}{place.note}"
   }
 }

@@ -1,4 +1,5 @@
 // Reads what follows `feed`: a meal, or a rotation in brackets.
+import ./meal_slips
 import ./menu { Menu }
 import ./source { Problem, Source }
 import ./syntax { Keyword }
@@ -62,6 +63,12 @@ fn read_meal(edit input: Source, opened_on: Int?) -> Text {
     }
 
     fail input.problem(message)
+  }
+
+  if meal_slips.has_schedule(words) {
+    fail input.problem(
+      "a schedule is written as `on Sunday feed ...`, and quotes keep this text as a meal"
+    )
   }
 
   words.join(" ")
