@@ -166,3 +166,12 @@ test "a schedule isn't served as a meal" with scenarios {
   )
   expect_rejected_at(line, rules)
 }
+
+test "a meal isn't cut in two inside parentheses, braces or single quotes" with scenarios {
+  (line, rules) = each(
+    (3, "feed [fruit (apple, pear), hay]"),
+    (5, "feed [\nclams,\n\{herring, smelt},\n]"),
+    (3, "feed ['beef, lean', horse]"),
+  )
+  expect_rejected_at(line, rules)
+}
