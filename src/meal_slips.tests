@@ -79,3 +79,67 @@ test "what only resembles a schedule is a meal" {
   )
   expect_served("cake on {each("2027-02-29", "2027-13-01", "2027-1-8", "8/1/2027", "2027")}")
 }
+
+fn open_message(mark: Char) -> Text {
+  "a {mark} is left open: put the whole meal in straight double quotes"
+}
+
+test "what's between a pair of marks is served whole, or the file is rejected" {
+  marks = each("()", "\{}", "''", "‘’", "'’", "‘'").char_list()
+  opening = "{each("", "2 kg ")}{marks[0]}beef"
+  expect_served("{opening} lean{marks[1]}")
+  for cut in [",", " #", "], ["] {
+    expect_served_only_in_quotes("{opening}{cut} lean{marks[1]}", open_message(marks[0]))
+  }
+}
+
+// Every meal of "x" and up to five of these characters, with single spaces between its words.
+fn meals_of(alphabet: Str) -> List<Text> {
+  var meals = List<Text>(), longest: List<Text> = ["x"]
+  for _ in 0..5 {
+    longest = longest.flat_map(meal => alphabet.char_list().map(c => "{meal}{c}"))
+    meals += longest
+  }
+
+  meals.filter(meal => not meal.ends_with(" ") and not meal.contains("  "))
+}
+
+// Strikes out everything else, and then one pair after another, to see what's left.
+fn has_unpaired(meal: Str, opening: Char, closing: Char) -> Bool {
+  var left = meal.char_list().filter(c => c == opening or c == closing).map(c => "{c}").join("")
+  while left.contains("{opening}{closing}") { left = left.replace("{opening}{closing}", "") }
+  left.contains("{opening}")
+}
+
+test "each parenthesis and brace needs a closing mark of its own" {
+  for meal in meals_of("()\{} ") {
+    if has_unpaired(meal, '(', ')') {
+      expect_served_only_in_quotes(meal, open_message('('))
+    } else if has_unpaired(meal, '{', '}') {
+      expect_served_only_in_quotes(meal, open_message('{'))
+    } else {
+      expect_served(meal)
+    }
+  }
+}
+
+test "a single quote that begins a word needs a closing one later in the meal" {
+  for meal in meals_of("'‘’é ") {
+    chars = meal.char_list()
+    var unclosed = List<Char>()
+    for at, c in chars {
+      if c is '\'' | '‘' and chars[at - 1] == ' ' {
+        if not chars[at + 1..].any(later => later is '\'' | '’') { unclosed.push(c) }
+      }
+    }
+
+    match unclosed.first() {
+      some(mark) => expect_served_only_in_quotes(meal, open_message(mark))
+      none => expect_served(meal)
+    }
+  }
+}
+
+test "a closed pair, a lone closing mark and an apostrophe are part of a meal" {
+  expect_served(each("fruit (ripe)", "a) hay", "goat's milk", "'Gala' apples", "fish ’n chips"))
+}
