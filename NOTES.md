@@ -7,7 +7,7 @@
   keeper turns each rotation by hand. The alternative is to let a rule say when it begins and ends.
 - **Are fasting days weekdays or dates?** SPEC.md doesn't say, so both can be written.
 - **Should meals that look like slips be rejected?** A meal is any text up to a comma.
-  So `fruit (apple, pear)`, `'beef, lean'` and `hay #no oats, bran` are two meals each in a rotation.
+  So `hay #no oats, bran` is two meals in a rotation.
   Rejecting them would mean more quotes.
 
 ## Rules that must always hold

@@ -69,6 +69,9 @@ and 3 if the sheets can't be written.
 - **A schedule,** as in `1 rat on Sunday`: the word `on`, directly followed by a weekday (`Sunday`,
   `Sundays` or `Sun`) or a real date. Case doesn't matter, and nor does ASCII punctuation at either
   end of those two words. Write `on Sunday feed 1 rat`.
+- **A mark that's left open,** as when a comma cuts `fruit (apple, pear)` in two. Each `(` and `{`
+  needs a closing mark of its own. A word that begins with `'` or `‘` needs a `'` or `’` later in
+  the meal.
 
 **A rotation moves on only when it's served.** That includes the outermost one, which waits out
 fasts and exceptions, and a rotation in an exception. Above, Pip's trout was due on Friday, and comes

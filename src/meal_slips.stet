@@ -20,3 +20,38 @@ fn is_day(word: Str) -> Bool {
     or Weekday.all.any(weekday => word.equals_no_case_ascii("{weekday.name}s"))
     or Date.parse(word) is not none
 }
+
+// Without this, "[fruit (apple, pear)]" would be a rotation of two meals.
+pub fn open_mark(words: [Text]) -> Char? {
+  if leaves_open(words, '(', ')') { return '(' }
+  if leaves_open(words, '{', '}') { return '{' }
+  open_single_quote(words)
+}
+
+// A closing mark with nothing to close is just text, as in "a) hay".
+fn leaves_open(words: [Text], opening: u8, closing: u8) -> Bool {
+  var depth = 0
+  for word in words {
+    for byte in word.bytes {
+      if byte == opening { depth += 1 }
+      if byte == closing and depth > 0 { depth -= 1 }
+    }
+  }
+
+  depth > 0
+}
+
+// Only a mark that begins a word opens a quotation, since one inside a word is an apostrophe.
+fn open_single_quote(words: [Text]) -> Char? {
+  var open: Char? = none
+  for word in words {
+    var is_first = true
+    for c in word.chars {
+      if c is '\'' | '’' { open = none }
+      if is_first and c is '\'' | '‘' { open = open else c }
+      is_first = false
+    }
+  }
+
+  open
+}

@@ -71,5 +71,9 @@ fn read_meal(edit input: Source, opened_on: Int?) -> Text {
     )
   }
 
+  if meal_slips.open_mark(words) is some(mark) {
+    fail input.problem("a {mark} is left open: put the whole meal in straight double quotes")
+  }
+
   words.join(" ")
 }
