@@ -175,3 +175,7 @@ test "a meal isn't cut in two inside parentheses, braces or single quotes" with 
   )
   expect_rejected_at(line, rules)
 }
+
+test "a comment with no space after its # isn't served" with scenarios {
+  expect_rejected_at(3, "feed [hay #no oats, bran]")
+}
