@@ -143,3 +143,22 @@ test "a single quote that begins a word needs a closing one later in the meal" {
 test "a closed pair, a lone closing mark and an apostrophe are part of a meal" {
   expect_served(each("fruit (ripe)", "a) hay", "goat's milk", "'Gala' apples", "fish ’n chips"))
 }
+
+const comment_message = "put a space after # for a comment, or put the meal in quotes"
+
+test "a word that begins with # is served just when a digit from 0 to 9 comes next" {
+  printable_ascii = List.filled_by(94, offset => Char(u8('!' + offset)))
+  for next in printable_ascii + "é½²٥５".char_list() {
+    for meal in ["hay #{next}5", "2# pellet #5 #{next}no oats"] {
+      if "0123456789".contains("{next}") {
+        expect_served(meal)
+      } else {
+        expect_served_only_in_quotes(meal, comment_message)
+      }
+    }
+  }
+}
+
+test "a comment may hold what would be a slip in a meal" {
+  expect Place.usual.outcome("hay {each("#", "###")} #no 'oats (on Sunday") == "[ ]  Pip  hay"
+}
