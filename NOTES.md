@@ -1,14 +1,7 @@
 # Notes
 
 ## Open questions
-- **Should a diet be able to change from a given date?** SPEC.md gives each diet one start, so every
-  rule counts from there. Adding a weekday rule, or deleting a past fast, therefore changes where
-  the rotations stand today. Moving `start` restarts them, so an animal skips meals unless the
-  keeper turns each rotation by hand. The alternative is to let a rule say when it begins and ends.
-- **Are fasting days weekdays or dates?** SPEC.md doesn't say, so both can be written.
-- **Should meals that look like slips be rejected?** A meal is any text up to a comma.
-  So `hay #no oats, bran` is two meals in a rotation.
-  Rejecting them would mean more quotes.
+None.
 
 ## Rules that must always hold
 1. Nothing is served on a fasting day.
@@ -33,6 +26,12 @@
   two meals.
 - Only straight quotes around a whole name or meal quote it. Any other double quotation mark is
   text, but one that begins a word is rejected unless it's closed before that name or meal ends.
+- Quotes can't hold a straight double quote, so a meal that needs them has to write inches another
+  way, such as `2”`.
+- Names aren't checked for slips.
+- Parentheses and braces are paired separately, so `(a {b) c}` is a meal.
+- A meal with several faults gets the message for the first of these: an open double quotation mark,
+  a wrong first word, a later word's `#`, a schedule, and an open `(`, `{` or single quote.
 - The file is UTF-8, with at least one animal. Control and text direction characters are rejected,
   apart from tabs, which count as spaces, and LF or CR LF line ends.
 - An invisible character, such as a zero-width space or a soft hyphen, is rejected at the start of a

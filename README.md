@@ -72,6 +72,11 @@ and 3 if the sheets can't be written.
 - **A mark that's left open,** as when a comma cuts `fruit (apple, pear)` in two. Each `(` and `{`
   needs a closing mark of its own. A word that begins with `'` or `‘` needs a `'` or `’` later in
   the meal.
+- **A comment with no space,** as in `hay #no oats`: a later word that begins with `#`, unless a
+  digit from 0 to 9 comes directly after that `#`.
+
+Any other text that makes a meal is served as it's written, such as `beef on the bone`, `a) hay` and
+`goat's milk`.
 
 **A rotation moves on only when it's served.** That includes the outermost one, which waits out
 fasts and exceptions, and a rotation in an exception. Above, Pip's trout was due on Friday, and comes

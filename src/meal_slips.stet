@@ -55,3 +55,8 @@ fn open_single_quote(words: [Text]) -> Char? {
 
   open
 }
+
+// Without this, "[hay #no oats, bran]" would serve bran. A number such as "#5" isn't a comment.
+pub fn has_comment(words: [Text]) -> Bool {
+  words.any(word => word.starts_with("#") and word.get(1) is not some('0'..='9'))
+}

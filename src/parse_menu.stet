@@ -4,6 +4,8 @@ import ./menu { Menu }
 import ./source { Problem, Source }
 import ./syntax { Keyword }
 
+const unspaced_comment_message = "put a space after # for a comment, or put the meal in quotes"
+
 type OpenRotation { line: Int, entries: List<Menu> = [] }
 
 pub fn read_menu(edit input: Source) -> Menu {
@@ -51,9 +53,7 @@ fn read_meal(edit input: Source, opened_on: Int?) -> Text {
   if input.quoted() is some(meal) { return meal }
   words = input.words()
   [first, ..] = words else fail input.problem("expected a meal")
-  if first.starts_with("#") {
-    fail input.problem("put a space after # for a comment, or put the meal in quotes")
-  }
+  if first.starts_with("#") { fail input.problem(unspaced_comment_message) }
 
   // A rule that strayed into a rotation mustn't be taken for a meal.
   if Keyword.from_name(first.lower_ascii()) is some(keyword) {
@@ -65,6 +65,8 @@ fn read_meal(edit input: Source, opened_on: Int?) -> Text {
     fail input.problem(message)
   }
 
+  // This slip comes first, since a comment's words may look like the others.
+  if meal_slips.has_comment(words) { fail input.problem(unspaced_comment_message) }
   if meal_slips.has_schedule(words) {
     fail input.problem(
       "a schedule is written as `on Sunday feed ...`, and quotes keep this text as a meal"
