@@ -75,8 +75,8 @@ and 3 if the sheets can't be written.
 - **A comment with no space,** as in `hay #no oats`: a later word that begins with `#`, unless a
   digit from 0 to 9 comes directly after that `#`.
 
-Any other text that makes a meal is served as it's written, such as `beef on the bone`, `a) hay` and
-`goat's milk`.
+Any other text is served as it's written, such as `beef on the bone`, `a) hay` and `goat's milk`.
+[NOTES.md](NOTES.md) has the finer points of syntax, such as hidden characters and double quotes.
 
 **A rotation moves on only when it's served.** That includes the outermost one, which waits out
 fasts and exceptions, and a rotation in an exception. Above, Pip's trout was due on Friday, and comes
@@ -122,6 +122,8 @@ aren't proved safe are checked at run time.
 These are only tested:
 - **Parsing,** which includes syntax errors, each statement's line number, and the weekdays' names.
   Generated statements are written in many styles and read back, and damaged files are tried.
+- **Finding slips in meals.** Each kind is tried in many forms, with and without quotes, in the usual
+  menu and in exceptions.
 - **The rest of a rejection:** the words for what's wrong, and printing them. They're compared with
   a plain model's for every diet of up to five lines, drawn from six samples.
 - **Which names count as the same.** Names are typed in many ways, and compared.

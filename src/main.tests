@@ -1,7 +1,7 @@
 // These tests run the real main on a simulated machine.
 import tasks
 import server/scenarios { CommandResult, run_command, start_command }
-import ./model { Offset, Plan, date_at }
+import ./model { Offset, Plan, date_at, weekday_names }
 
 const zoo = """
   animal Pip the otter
@@ -178,4 +178,42 @@ test "a meal isn't cut in two inside parentheses, braces or single quotes" with 
 
 test "a comment with no space after its # isn't served" with scenarios {
   expect_rejected_at(3, "feed [hay #no oats, bran]")
+}
+
+// Expects a rotation, as it's typed, to serve these meals on one day after another.
+fn expect_sheets(name: Str, typed: Str, meals: [Str]) {
+  first = time.Date { year: 2027, month: 1, day: 4 }
+  var sheets = List<Text>(), last = first
+  for offset, meal in meals {
+    last = time.Date.from_day_number(first.day_number() + offset)
+    title = "Kitchen sheet for {weekday_names[offset]} {last}"
+    sheets.push("{title}\n{"=".repeat(title.size)}\n[ ]  {name}  {meal}\n")
+  }
+
+  with_file("animal {name}\nstart {first}\nfeed [{typed}]  # on Sunday (see the vet\n", () => {
+    expect run_command("zoo --from {first} --to {last}")
+      == CommandResult { stdout: sheets.join("\n") }
+  })
+}
+
+test "meals that only resemble slips are served as they're written" with scenarios {
+  meals: List<Str> = [
+    "beef on the bone",
+    "seeds on sunflower head",
+    "fruit (ripe)",
+    "a) hay",
+    "goat's milk",
+    "'Gala' apples",
+    "pellet #5",
+  ]
+  expect_sheets("Bear #A12", meals.join(", "), meals)
+}
+
+test "quotes keep a slip as a meal" with scenarios {
+  meals: List<Str> = ["1 rat on Sunday", "fruit (apple, pear)", "'beef", "hay #no oats, bran"]
+  expect_sheets("Bo the bear", meals.map(meal => "\"{meal}\"").join(", "), meals)
+}
+
+test "a name may hold what would be a slip in a meal" with scenarios {
+  expect_sheets("'Bo #A12 \{cub (born on Sunday", "hay", ["hay"])
 }

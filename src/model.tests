@@ -22,7 +22,7 @@ pub data Plan {
 
 pub type Fasts = List<(Offset, Length)> where it.size <= 4  // Each offset is from the diet's start.
 
-const weekday_names: [Str; 7] = [
+pub const weekday_names: [Str; 7] = [
   "Monday", "Tuesday", "Wednesday", "Thursday", "Friday", "Saturday", "Sunday",
 ]
 

@@ -48,3 +48,18 @@ awk 'BEGIN {
 }' > deep.diet
 "$PROGRAM" deep.diet --from 2027-01-01 --to 2027-01-02 > out
 expect_equal "deep meals" "$(awk '/Deep/ { printf "%s ", $4 }' out)" "herring hay "
+
+# A meal of a million words is checked for slips to its very end.
+awk 'BEGIN {
+  printf "animal Long\nstart 2027-01-01\nfeed hay"
+  for (n = 0; n < 200000; n++) printf " (on {ice ‘lean #5"
+  for (n = 0; n < 200000; n++) printf " ’})"
+}' > long.diet
+"$PROGRAM" long.diet --from 2027-01-01 > out
+expect_equal "words in a long meal's row" "$(awk '/Long/ { print NF }' out)" 1000004
+printf ' (' >> long.diet
+code=0
+"$PROGRAM" long.diet > out 2> err || code=$?
+expect_equal "exit code for a slip" "$code" 1
+expect_equal "the slip" "$(cut -d : -f 1-3 err)" "long.diet:3: a ( is left open"
+test ! -s out
