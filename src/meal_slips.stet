@@ -17,7 +17,7 @@ pub fn has_schedule(words: [Text]) -> Bool {
 
 fn is_day(word: Str) -> Bool {
   Weekday.parse(word) is not none
-    or Weekday.all.any(weekday => word.equals_no_case_ascii("{weekday.name}s"))
+    or Weekday.from_name(word.lower_ascii().trim_suffix("s")) is not none
     or Date.parse(word) is not none
 }
 
