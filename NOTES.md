@@ -4,14 +4,21 @@
 None.
 
 ## Rules that must always hold
-1. Nothing is served on a fasting day.
-2. From the start of its diet, an animal gets a meal on every day that isn't a fast.
-3. A rotation moves on only when it is served, so a fast or an exception never makes an animal skip
-   a meal. The outermost rotation waits too.
+1. Nothing is served on a fasting day. That's a dated fast, or a weekly fast that's in force and
+   that no special meal lifts.
+2. From the start of its diet to any end, an animal gets a meal on every day that isn't a fast. It
+   gets none after the end.
+3. A rotation moves on only when it is served, so it never skips or repeats a meal while it's in use.
+   The outermost rotation waits too. A change's menu begins at its first entry.
 4. A date's meal is the same whichever range is printed.
-5. A fast on a date beats a weekday's rule, and a weekday's rule beats the usual meal.
+5. A fast on a date beats a special meal, which beats the weekday's rule in force, which beats the
+   usual menu in force. A change replaces only what it names, until a later-dated one names that too.
 6. Rules that this order can't settle are rejected with their line numbers, and no sheet is printed.
 7. A meal in straight double quotes is never rejected as a slip, and is served whole.
+8. Adding a change, a special meal or an end never alters the sheet for a day before its first date,
+   if the file is still accepted.
+9. A file that was accepted before there were changes, special meals and ends prints the same sheets,
+   unless a meal has `from` or `end` directly before a date.
 
 ## Other rules
 - A sheet lists every animal, in the file's order, even one whose diet hasn't started.
@@ -19,7 +26,8 @@ None.
 - Two names are the same animal if they differ only in case, in how an accent or a space was typed,
   or in invisible characters. Case follows Unicode's default rules, which don't pair Turkish İ with i.
 - Fasts on dates may overlap each other and weekly fasts, since they agree.
-- Two lines for one weekday are rejected even if they agree.
+- Two lines that conflict are rejected even if they agree, or are dated after the end.
+- A change that's dated on the start replaces an undated line, and doesn't conflict with it.
 - Each exception line has its own rotation, which its weekdays share.
 - A diet needs its `feed` line even if other rules cover the whole week.
 - A comma between two digits of any script is rejected outside quotes, so that `1,5 kg` can't become
@@ -31,7 +39,8 @@ None.
 - Names aren't checked for slips.
 - Parentheses and braces are paired separately, so `(a {b) c}` is a meal.
 - A meal with several faults gets the message for the first of these: an open double quotation mark,
-  a wrong first word, a later word's `#`, a schedule, and an open `(`, `{` or single quote.
+  a wrong first word, a later word's `#`, its first schedule, and an open `(`, `{` or single quote.
+  A first word isn't wrong if it begins a schedule, as in `feed on Sunday 1 rat`.
 - The file is UTF-8, with at least one animal. Control and text direction characters are rejected,
   apart from tabs, which count as spaces, and LF or CR LF line ends.
 - An invisible character, such as a zero-width space or a soft hyphen, is rejected at the start of a
@@ -40,5 +49,7 @@ None.
 - Reading stops at the first syntax error. Otherwise all conflicts and missing lines are reported
   together, in line order.
 - A line is reported once for each weekday that it conflicts on, against the first line that names
-  that weekday, even if that line is in conflict too.
-- A line with fasts before the start is reported once, against the diet's first `start` line.
+  that weekday from the same date, even if that line is in conflict too. Any other clash is reported
+  once, against the first line that it clashes with.
+- A fast, a change, a special meal or an end that's dated before the start is reported once for that,
+  against the diet's first `start` line. If it also clashes with another line, that's reported first.
