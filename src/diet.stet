@@ -1,13 +1,11 @@
 // One animal's diet, and what it's served on each date.
 import time { Date, DayNumber }
+import ./date_set { DateSet, includes }
 import ./menu { Menu, meal_in_turn }
-import ./weekday { Boundary, Weekday, Weekdays }
+import ./weekday { Weekday, Weekdays }
 
 pub data WeeklyRule { weekdays: Weekdays, action: Action }
 pub type Action = fast | feed(Menu)
-
-// A fast on given dates, which includes both its ends.
-pub data Fast { first: DayNumber, last: DayNumber } where first <= last
 
 pub type Diet {
   pub readonly name: Text,
@@ -15,22 +13,17 @@ pub type Diet {
   pub readonly usual: Menu,
   usual_weekdays: Weekdays = Weekdays.all(),
   pub readonly weekly: List<WeeklyRule> = [],
-  pub readonly fasts: List<Fast> = [],  // These may overlap.
+  pub readonly fasts: DateSet,
 }
   // No weekday has two rules, and the usual menu has the weekdays that have none.
   claim every weekday: Weekday {
     @weekly.count(rule => rule.weekdays.has(weekday))
       == if @usual_weekdays.has(weekday) { 0 } else { 1 }
   }
-  claim every i in 0..@fasts.size {
-    every j in i..@fasts.size { @fasts[i].first <= @fasts[j].first }
-  }
 
 pub type Serving = not_started | fast | exception(Str) | usual(Str)
 
-pub spec fn Diet.has_dated_fast(self, day: Int) -> Bool {
-  any fast in @fasts { fast.first <= day <= fast.last }
-}
+pub spec fn Diet.has_dated_fast(self, day: Int) -> Bool { includes(@fasts.ranges, day) }
 
 spec fn Diet.is_fasting_day(self, day: Int) -> Bool {
   @has_dated_fast(day)
@@ -47,11 +40,11 @@ spec fn Diet.times_served(self, weekdays: Weekdays, day: Int) -> Int {
   @times_served(weekdays, day - 1) + if was_served { 1 } else { 0 }
 }
 
-pub fn Diet.new(take name: Text, start: Date, take usual: Menu) -> Diet {
+pub fn Diet.new(take name: Text, start: Date, take usual: Menu, take fasts: DateSet) -> Diet {
   claim result.name == old name and result.start == start and result.usual == old usual
-  claim result.weekly.is_empty() and result.fasts.is_empty()
+  claim result.weekly.is_empty() and result.fasts == old fasts
 
-  Diet { name, start, usual }
+  Diet { name, start, usual, fasts }
 }
 
 fn Diet.rule_for(self, weekday: Weekday) -> read WeeklyRule? {
@@ -69,17 +62,6 @@ pub fn Diet.add_weekly(edit self, take rule: WeeklyRule) {
 
   @usual_weekdays.remove_all(rule.weekdays)
   @weekly.push(rule)
-}
-
-pub fn Diet.add_fast(edit self, fast: Fast) {
-  claim every day: Int {
-    @has_dated_fast(day) == ((old self).has_dated_fast(day) or fast.first <= day <= fast.last)
-  }
-
-  claim @name == old @name and @start == old @start and @usual == old @usual
-  claim @weekly == old @weekly
-
-  @fasts.insert(@fasts.partition_point(other => other.first <= fast.first), fast)
 }
 
 // This depends on nothing but the diet and the date, so the printed range can't change it.
@@ -114,7 +96,7 @@ pub fn Diet.serving_on(self, date: Date) -> Serving {
 
   day = date.day_number()
   if day < @start.day_number() { return :not_started }
-  if @fasts.any(fast => fast.first <= day <= fast.last) { return :fast }
+  if @fasts.has(day) { return :fast }
   rule = @rule_for(Weekday.on(day))
     else return :usual(@usual.meal_after(@servings_before(day, @usual_weekdays)))
   match rule.action {
@@ -129,47 +111,5 @@ fn Diet.servings_before(self, day: DayNumber, weekdays: Weekdays) -> Size {
   require day >= @start.day_number()
   claim result == @times_served(weekdays, day)
 
-  var servings = 0, counted_to: Boundary = @start.day_number()
-  for at, fast in @fasts {
-    invariant servings == @times_served(weekdays, counted_to)
-    invariant every done in @fasts[..at] { min(done.last + 1, day) <= counted_to }
-
-    if fast.first >= day { break }
-    if fast.first > counted_to {
-      proof served_between_fasts(self, weekdays, counted_to, fast.first)
-      servings += weekdays.count_in(counted_to, fast.first)
-    }
-
-    proof unserved_during(
-      self,
-      weekdays,
-      at,
-      max(counted_to, fast.first),
-      max(counted_to, min(fast.last + 1, day)),
-    )
-    counted_to = max(counted_to, min(fast.last + 1, day))
-  }
-
-  // No fast is left between here and `day`.
-  proof served_between_fasts(self, weekdays, counted_to, day)
-  servings + weekdays.count_in(counted_to, day)
-}
-
-proof fn served_between_fasts(diet: Diet, weekdays: Weekdays, start: Int, end: Int) {
-  require diet.start.day_number() <= start <= end
-  require start == end or every fast in diet.fasts { fast.last < start or end <= fast.first }
-  decreases end - start
-  claim diet.times_served(weekdays, end)
-    == diet.times_served(weekdays, start) + weekdays.counted(start, end)
-
-  if start < end { served_between_fasts(diet, weekdays, start, end - 1) }
-}
-
-proof fn unserved_during(diet: Diet, weekdays: Weekdays, at: Int, start: Int, end: Int) {
-  require 0 <= at < diet.fasts.size, start <= end
-  require start == end or (diet.fasts[at].first <= start and end <= diet.fasts[at].last + 1)
-  decreases end - start
-  claim diet.times_served(weekdays, end) == diet.times_served(weekdays, start)
-
-  if start < end { unserved_during(diet, weekdays, at, start, end - 1) }
+  @fasts.count_outside(weekdays, @start.day_number(), day)
 }

@@ -1,9 +1,11 @@
+import ./date_set { DateRange }
+
 // January 4, 2027 is a Monday.
 fn january(day: Int) -> Date { Date.of(2027, 1, day) else panic("that's not in January") }
 
 fn otter() -> Diet {
   fish = Menu.rotation([:meal("herring"), :meal("smelt"), :meal("trout")])
-  Diet.new("Pip", january(4), :rotation([fish, :meal("clams")]))
+  Diet.new("Pip", january(4), :rotation([fish, :meal("clams")]), DateSet.of([]))
 }
 
 fn Diet.served(self, first: Int, last: Int) -> Text {
@@ -42,9 +44,11 @@ test "an exception's own rotation moves on only on its weekdays" {
   expect pip.served(1, 11) == ". . . a! herring clams smelt b! clams trout a!"
 }
 
-fn fast(first: Int, last: Int) -> Fast {
-  Fast { first: january(first).day_number(), last: january(last).day_number() }
+fn fast(first: Int, last: Int) -> DateRange {
+  DateRange { first: january(first).day_number(), last: january(last).day_number() }
 }
+
+fn Diet.add_fast(edit self, range: DateRange) { @fasts = DateSet.of(@fasts.ranges + [range]) }
 
 test "a fast on dates doesn't make the otter skip a fish" {
   var pip = otter()
@@ -71,10 +75,10 @@ test "a fast on a date beats an exception, whose rotation waits" {
 test "a diet can span the whole calendar" {
   first = Date { year: 0, month: 1, day: 1 }
   last = Date { year: 9999, month: 12, day: 31 }
-  var ancient = Diet.new("Tortoise", first, :rotation([:meal("a"), :meal("b")]))
+  var ancient = Diet.new("Tortoise", first, :rotation([:meal("a"), :meal("b")]), DateSet.of([]))
   expect ancient.serving_on(last) == :usual("a")  // That's after 3,652,424 meals.
-  ancient.add_fast(Fast { first: first.day_number() + 1, last: last.day_number() - 1 })
+  ancient.add_fast(DateRange { first: first.day_number() + 1, last: last.day_number() - 1 })
   expect ancient.serving_on(last) == :usual("b")
-  ancient.add_fast(Fast { first: first.day_number(), last: last.day_number() })
+  ancient.add_fast(DateRange { first: first.day_number(), last: last.day_number() })
   expect ancient.serving_on(each(first, last)) == :fast
 }

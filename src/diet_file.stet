@@ -1,5 +1,6 @@
 // Turns a diet file into diets, or into the list of its mistakes.
-import ./diet { Diet, Fast, WeeklyRule }
+import ./date_set { DateRange, DateSet, includes }
+import ./diet { Diet, WeeklyRule }
 import ./mistakes { Mistake, find_mistakes }
 import ./source { Problem }
 import ./syntax { Rule, Section, Statement }
@@ -22,9 +23,7 @@ pub spec fn weekly_rule_in(rule: Rule) -> WeeklyRule? {
 }
 
 pub spec fn has_fast_dated(statements: [Statement], day: Int) -> Bool {
-  any statement in statements {
-    statement.rule is :fast(days) and any fast in days.dates { fast.first <= day <= fast.last }
-  }
+  any statement in statements { statement.rule is :fast(days) and includes(days.dates, day) }
 }
 
 // Whether a diet has all that a section says, and nothing else.
@@ -107,9 +106,8 @@ fn build_diet(section: Section) -> Diet {
     else panic("a diet with no `start` line was rejected")
   some(:feed(usual)) = section.statements.first_where(each => each.rule is :feed(_))?.rule
     else panic("a diet with no `feed` line was rejected")
-  var built = Diet.new(section.name, start, usual)
+  var built = Diet.new(section.name, start, usual, DateSet.of(dated_fasts(section.statements)))
   add_weekly_rules(edit built, section)
-  add_dated_fasts(edit built, section.statements)
   built
 }
 
@@ -140,29 +138,10 @@ fn add_weekly_rules(edit built: Diet, section: Section) {
   }
 }
 
-fn add_dated_fasts(edit built: Diet, statements: [Statement]) {
-  proved require built.fasts.is_empty()
-  claim every day: Int { built.has_dated_fast(day) == has_fast_dated(statements, day) }
-  claim built.name == old built.name and built.start == old built.start
-  claim built.usual == old built.usual and built.weekly == old built.weekly
+fn dated_fasts(statements: [Statement]) -> List<DateRange> {
+  claim every day: Int { has_fast_dated(statements, day) == includes(result, day) }
 
-  // In this order each one goes on the end of the diet's list, and nothing has to move up.
-  fasts = dated_fasts(statements).sorted_by(fast => fast.first)
-  for at, fast in fasts {
-    invariant every day: Int {
-      built.has_dated_fast(day) == any done in fasts[..at] { done.first <= day <= done.last }
-    }
-
-    built.add_fast(fast)
-  }
-}
-
-fn dated_fasts(statements: [Statement]) -> List<Fast> {
-  claim every day: Int {
-    has_fast_dated(statements, day) == any fast in result { fast.first <= day <= fast.last }
-  }
-
-  var fasts = List<Fast>()
+  var fasts = List<DateRange>()
   for statement in statements {
     if statement.rule is :fast(days) { fasts.extend(days.dates) }
   }

@@ -1,7 +1,7 @@
 // Reads a diet file into statements. Whether they make sense together is for the diet_file module.
 import time { Date }
 import unicode
-import ./diet { Fast }
+import ./date_set { DateRange }
 import ./menu { Menu }
 import ./parse_menu { read_menu }
 import ./source { Problem, Source }
@@ -14,7 +14,7 @@ pub type Keyword = animal | start | feed | on | fast
 pub data Section { line: Int, name: Text, statements: List<Statement> = [] }
 pub data Statement { line: Int, rule: Rule }
 pub type Rule = start(Date) | feed(Menu) | exception(Weekdays, Menu) | fast(Days)
-pub data Days { weekdays: Weekdays = Weekdays.empty(), dates: List<Fast> = [] }
+pub data Days { weekdays: Weekdays = Weekdays.empty(), dates: List<DateRange> = [] }
 
 // Fails with the first Problem.
 pub fn parse(bytes: [u8]) -> List<Section> {
@@ -122,14 +122,14 @@ fn read_days(edit input: Source) -> Days {
   }
 }
 
-fn read_dates(edit input: Source) -> Fast {
+fn read_dates(edit input: Source) -> DateRange {
   first = read_date(edit input)
   last = if input.eat_keyword("to") { read_date(edit input) } else { first }
   if last < first {
     fail input.problem("{first} to {last} ends before it begins")
   }
 
-  Fast { first: first.day_number(), last: last.day_number() }
+  DateRange { first: first.day_number(), last: last.day_number() }
 }
 
 fn read_weekday(edit input: Source) -> Weekday {

@@ -77,7 +77,10 @@ test "a fast takes dates and ranges of dates, beside weekdays" {
   day = new_year.day_number()
   var weekdays = Weekdays.empty()
   weekdays.add(:monday)
-  dates: List<Fast> = [Fast { first: day, last: day }, Fast { first: day + 2, last: day + 31 }]
+  dates: List<DateRange> = [
+    DateRange { first: day, last: day },
+    DateRange { first: day + 2, last: day + 31 },
+  ]
   expect rule_in("fast on 2027-01-01, Mon, 2027-01-03 to 2027-02-01")
     == :fast(Days { weekdays, dates })
 }

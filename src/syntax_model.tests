@@ -1,7 +1,7 @@
 // Writes statements in the ways that README.md allows, and expects the parser to give them back.
 // The proofs begin at what the parser returns, so they can't see a statement that it gets wrong.
 import time { Date }
-import ./diet { Fast }
+import ./date_set { DateRange }
 import ./menu { Menu }
 import ./model { Length, Offset, Shape, date_at }
 import ./syntax { Days, Rule, Section, Statement }
@@ -70,7 +70,7 @@ fn Writer.weekday(edit self, weekday: Weekday) -> Weekday {
 }
 
 fn Writer.days(edit self, days: [Day]) -> Days {
-  var weekdays = Weekdays.empty(), dates = List<Fast>()
+  var weekdays = Weekdays.empty(), dates = List<DateRange>()
   for index, day in days {
     if index > 0 { @text += ", " }
     match day {
@@ -88,7 +88,7 @@ fn Writer.days(edit self, days: [Day]) -> Days {
         first = @date(offset)
         if length > 0 { @word("to") }
         last = if length > 0 { @date(offset + length) } else { first }
-        dates.push(Fast { first: first.day_number(), last: last.day_number() })
+        dates.push(DateRange { first: first.day_number(), last: last.day_number() })
       }
     }
   }
