@@ -10,6 +10,7 @@ pub type Action = fast | feed(Menu)
 pub type Diet {
   pub readonly name: Text,
   pub readonly start: Date,
+  pub readonly end: Date?,  // The last day, if there is one.
   pub readonly usual: Menu,
   usual_weekdays: Weekdays = Weekdays.all(),
   pub readonly weekly: List<WeeklyRule> = [],
@@ -21,7 +22,11 @@ pub type Diet {
       == if @usual_weekdays.has(weekday) { 0 } else { 1 }
   }
 
-pub type Serving = not_started | fast | exception(Str) | usual(Str)
+pub type Serving = not_started | ended(Date) | fast | exception(Str) | usual(Str)
+
+pub spec fn Diet.is_running(self, day: Int) -> Bool {
+  @start.day_number() <= day and not (@end is some(last) and last.day_number() < day)
+}
 
 pub spec fn Diet.has_dated_fast(self, day: Int) -> Bool { includes(@fasts.ranges, day) }
 
@@ -36,15 +41,21 @@ spec fn Diet.times_served(self, weekdays: Weekdays, day: Int) -> Int {
   claim 0 <= result <= max(day - @start.day_number(), 0)
 
   if day <= @start.day_number() { return 0 }
-  was_served = weekdays.has_day(day - 1) and not @has_dated_fast(day - 1)
+  was_served = @is_running(day - 1) and weekdays.has_day(day - 1) and not @has_dated_fast(day - 1)
   @times_served(weekdays, day - 1) + if was_served { 1 } else { 0 }
 }
 
-pub fn Diet.new(take name: Text, start: Date, take usual: Menu, take fasts: DateSet) -> Diet {
+pub fn Diet.new(
+  take name: Text,
+  start: Date,
+  end: Date?,
+  take usual: Menu,
+  take fasts: DateSet,
+) -> Diet {
   claim result.name == old name and result.start == start and result.usual == old usual
-  claim result.weekly.is_empty() and result.fasts == old fasts
+  claim result.end == end and result.weekly.is_empty() and result.fasts == old fasts
 
-  Diet { name, start, usual, fasts }
+  Diet { name, start, end, usual, fasts }
 }
 
 fn Diet.rule_for(self, weekday: Weekday) -> read WeeklyRule? {
@@ -58,7 +69,7 @@ pub fn Diet.add_weekly(edit self, take rule: WeeklyRule) {
 
   claim @weekly == old @weekly + [old rule]
   claim @name == old @name and @start == old @start and @usual == old @usual
-  claim @fasts == old @fasts
+  claim @end == old @end and @fasts == old @fasts
 
   @usual_weekdays.remove_all(rule.weekdays)
   @weekly.push(rule)
@@ -67,15 +78,17 @@ pub fn Diet.add_weekly(edit self, take rule: WeeklyRule) {
 // This depends on nothing but the diet and the date, so the printed range can't change it.
 pub fn Diet.serving_on(self, date: Date) -> Serving {
   spec today = date.day_number()
-  spec has_started = today >= @start.day_number()
+  spec is_running = @is_running(today)
 
   // Nothing is served on a fasting day, and no animal goes hungry on any other.
-  claim if @is_fasting_day(today) { result is :fast | :not_started }
-  claim if has_started and not @is_fasting_day(today) { result is :exception(_) | :usual(_) }
-  claim (result is :not_started) == not has_started
+  claim if @is_fasting_day(today) { result is :fast | :not_started | :ended(_) }
+  claim if is_running and not @is_fasting_day(today) { result is :exception(_) | :usual(_) }
+  claim (result is :not_started) == (date < @start)
+  claim (result is :ended(_)) == (date >= @start and not is_running)
+  claim if result is :ended(last) { @end == last }
 
   // A weekday's rule beats the usual menu, and each menu goes on from where it was last served.
-  claim if has_started and not @has_dated_fast(today) {
+  claim if is_running and not @has_dated_fast(today) {
     every rule in @weekly {
       if rule.weekdays.has_day(today) and rule.action is :feed(menu) {
         result is :exception(meal)
@@ -84,7 +97,7 @@ pub fn Diet.serving_on(self, date: Date) -> Serving {
     }
   }
 
-  claim if has_started
+  claim if is_running
       and not @has_dated_fast(today)
       and not @weekly.any(rule => rule.weekdays.has_day(today)) {
     result is :usual(meal) and meal == meal_in_turn(@usual, @times_served(@usual_weekdays, today))
@@ -96,6 +109,7 @@ pub fn Diet.serving_on(self, date: Date) -> Serving {
 
   day = date.day_number()
   if day < @start.day_number() { return :not_started }
+  if @end is some(last) and date > last { return :ended(last) }
   if @fasts.has(day) { return :fast }
   rule = @rule_for(Weekday.on(day))
     else return :usual(@usual.meal_after(@servings_before(day, @usual_weekdays)))
@@ -108,7 +122,7 @@ pub fn Diet.serving_on(self, date: Date) -> Serving {
 // Returns how often the menu for these weekdays was served before `day`. It counts whole
 // stretches between fasts, so a date far from the start costs no more than a near one.
 fn Diet.servings_before(self, day: DayNumber, weekdays: Weekdays) -> Size {
-  require day >= @start.day_number()
+  proved require @is_running(day)
   claim result == @times_served(weekdays, day)
 
   @fasts.count_outside(weekdays, @start.day_number(), day)

@@ -5,7 +5,7 @@ fn january(day: Int) -> Date { Date.of(2027, 1, day) else panic("that's not in J
 
 fn otter() -> Diet {
   fish = Menu.rotation([:meal("herring"), :meal("smelt"), :meal("trout")])
-  Diet.new("Pip", january(4), :rotation([fish, :meal("clams")]), DateSet.of([]))
+  Diet.new("Pip", january(4), none, :rotation([fish, :meal("clams")]), DateSet.of([]))
 }
 
 fn Diet.served(self, first: Int, last: Int) -> Text {
@@ -13,6 +13,7 @@ fn Diet.served(self, first: Int, last: Int) -> Text {
     .through(january(last))
     .map(date => match @serving_on(date) {
       :not_started => "."
+      :ended(_) => "x"
       :fast => "-"
       :exception(meal) => "{meal}!"
       :usual(meal) => "{meal}"
@@ -75,7 +76,8 @@ test "a fast on a date beats an exception, whose rotation waits" {
 test "a diet can span the whole calendar" {
   first = Date { year: 0, month: 1, day: 1 }
   last = Date { year: 9999, month: 12, day: 31 }
-  var ancient = Diet.new("Tortoise", first, :rotation([:meal("a"), :meal("b")]), DateSet.of([]))
+  var ancient =
+    Diet.new("Tortoise", first, none, :rotation([:meal("a"), :meal("b")]), DateSet.of([]))
   expect ancient.serving_on(last) == :usual("a")  // That's after 3,652,424 meals.
   ancient.add_fast(DateRange { first: first.day_number() + 1, last: last.day_number() - 1 })
   expect ancient.serving_on(last) == :usual("b")

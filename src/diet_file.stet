@@ -1,4 +1,5 @@
 // Turns a diet file into diets, or into the list of its mistakes.
+import time { Date }
 import ./date_set { DateRange, DateSet, includes }
 import ./diet { Diet, WeeklyRule }
 import ./mistakes { Mistake, find_mistakes }
@@ -32,8 +33,10 @@ pub spec fn is_diet_of(built: Diet, section: Section) -> Bool {
   built.name == section.name
     and every statement in statements {
       (if statement.rule is :start(start) { built.start == start })
+        and (if statement.rule is :end(end) { built.end == end })
         and (if statement.rule is :feed(usual) { built.usual == usual })
     }
+    and (built.end is none or any statement in statements { statement.rule is :end(_) })
     and built.weekly == statements.filter_map(statement => weekly_rule_in(statement.rule))
     and every day: Int { built.has_dated_fast(day) == has_fast_dated(statements, day) }
 }
@@ -75,7 +78,7 @@ pub fn read_diets(bytes: [u8]) -> List<Diet> {
 fn explain(mistake: Mistake) -> Problem {
   claim result.line == mistake.line
   claim if mistake.fault is :settled_twice(_, other)
-      | :fast_before_start(other)
+      | :before_start(_, other)
       | :second_diet(other) {
     result.message.starts_with("conflicts with line {other}: {mistake.animal} ")
   }
@@ -85,10 +88,12 @@ fn explain(mistake: Mistake) -> Problem {
     :no_start => "{animal} has no `start` line"
     :no_feed => "{animal} has no `feed` line"
     :settled_twice(:start, other) => conflict(other, "{animal} has two `start` lines")
+    :settled_twice(:end, other) => conflict(other, "{animal} has two `end` lines")
     :settled_twice(:feed, other) => conflict(other, "{animal} has two `feed` lines")
     :settled_twice(:weekday(day), other) =>
       conflict(other, "{animal} has two rules for {day.title}")
-    :fast_before_start(other) => conflict(other, "{animal} has a fast before the diet starts")
+    :before_start(dated, other) =>
+      conflict(other, "{animal} has {dated.noun} before the diet starts")
     :second_diet(other) => conflict(other, "{animal} has two diets")
   }
 
@@ -106,9 +111,20 @@ fn build_diet(section: Section) -> Diet {
     else panic("a diet with no `start` line was rejected")
   some(:feed(usual)) = section.statements.first_where(each => each.rule is :feed(_))?.rule
     else panic("a diet with no `feed` line was rejected")
-  var built = Diet.new(section.name, start, usual, DateSet.of(dated_fasts(section.statements)))
+  var built = Diet.new(
+    section.name,
+    start,
+    last_day(section.statements),
+    usual,
+    DateSet.of(dated_fasts(section.statements)),
+  )
   add_weekly_rules(edit built, section)
   built
+}
+
+fn last_day(statements: [Statement]) -> Date? {
+  some(:end(last)) = statements.first_where(each => each.rule is :end(_))?.rule else return none
+  last
 }
 
 fn add_weekly_rules(edit built: Diet, section: Section) {
@@ -129,7 +145,7 @@ fn add_weekly_rules(edit built: Diet, section: Section) {
     }
 
     match statement.rule {
-      :start(_) | :feed(_) => {}
+      :start(_) | :end(_) | :feed(_) => {}
       :exception(weekdays, menu) => built.add_weekly(WeeklyRule { weekdays, action: :feed(menu) })
       :fast(days) => if not days.weekdays.is_empty() {
         built.add_weekly(WeeklyRule { weekdays: days.weekdays, action: :fast })

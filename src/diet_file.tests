@@ -135,3 +135,14 @@ fn check_every_file_from(lines: [Sample], more: Int) {
 test "every short diet gets just the messages that a reader of its lines would give" {
   check_every_file_from([], 5)
 }
+
+test "a diet has at most one end, which isn't before its start" {
+  expect problems_in("{pip}end 2027-01-04\nfast on 2027-01-05").is_empty()
+  expect problems_in("{pip}end 2027-01-03")
+    == ["4: conflicts with line 2: Pip has an end before the diet starts"]
+  expect problems_in("{pip}end 2027-02-01\nend 2027-02-01\nend 2026-02-01") == [
+    "5: conflicts with line 4: Pip has two `end` lines",
+    "6: conflicts with line 4: Pip has two `end` lines",
+    "6: conflicts with line 2: Pip has an end before the diet starts",
+  ]
+}

@@ -217,3 +217,21 @@ test "quotes keep a slip as a meal" with scenarios {
 test "a name may hold what would be a slip in a meal" with scenarios {
   expect_sheets("'Bo #A12 \{cub (born on Sunday", "hay", ["hay"])
 }
+
+test "an animal's row says when its diet ended, even on a later fast" with scenarios {
+  sheets = """
+    Kitchen sheet for Wednesday 2027-01-06
+    ======================================
+    [ ]  Pip the otter  smelt
+    [ ]  Zoë            2 kg hay
+
+    Kitchen sheet for Thursday 2027-01-07
+    =====================================
+    [ ]  Pip the otter  clams
+         Zoë            (diet ended 2027-01-06)
+
+    """
+  with_file("{zoo}\nend 2027-01-06\nfast on 2027-01-07", () => {
+    expect run_command("zoo --from 2027-01-06 --to 2027-01-07") == CommandResult { stdout: sheets }
+  })
+}

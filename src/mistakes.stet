@@ -1,18 +1,20 @@
 // Finds the statements that conflict or are missing, in a file whose syntax is right.
+import time { Date }
 import unicode
 import ./syntax { Rule, Section, Statement }
 import ./validity {
   has_no_second_diet, is_same_animal, is_second_diet, lists_second_diets, is_valid_file,
-  has_line_about, has_no_early_fast, has_no_repeat, is_mistake_in, is_valid_section,
-  lists_early_fasts, lists_missing_lines, lists_mistakes_in, lists_repeats,
+  has_line_about, has_no_early_date, has_no_repeat, is_mistake_in, is_valid_section,
+  lists_early_dates, lists_missing_lines, lists_mistakes_in, lists_repeats,
 }
 import ./weekday { Weekday }
 
 // What only one line of a diet may settle.
-pub type Topic = start | feed | weekday(Weekday)
+pub type Topic = start | end | feed | weekday(Weekday)
 
-const topics: [Topic; 9] = [
+const topics: [Topic; 10] = [
   :start,
+  :end,
   :feed,
   :weekday(:monday),
   :weekday(:tuesday),
@@ -23,13 +25,19 @@ const topics: [Topic; 9] = [
   :weekday(:sunday),
 ]
 
+// The lines whose dates mustn't be before the start.
+pub table Dated | noun: Str {
+  fast          | "a fast"
+  end           | "an end"
+}
+
 pub data Mistake { line: Int, animal: Text, fault: Fault }
 
 pub type Fault =
   | no_start
   | no_feed
   | settled_twice(topic: Topic, first_line: Int)
-  | fast_before_start(start_line: Int)
+  | before_start(dated: Dated, start_line: Int)
   | second_diet(first_line: Int)
 
 // Returns every mistake, in the order of their lines. No mistake hides another.
@@ -88,7 +96,7 @@ fn mistakes_in(section: Section) -> List<Mistake> {
   claim every mistake in result { is_mistake_in(section, mistake) }
   claim lists_mistakes_in(result, section)
 
-  missing_lines(section) + all_repeats(section) + early_fasts(section)
+  missing_lines(section) + all_repeats(section) + early_dates(section)
 }
 
 fn all_repeats(section: Section) -> List<Mistake> {
@@ -127,6 +135,7 @@ fn missing_lines(section: Section) -> List<Mistake> {
 
 table settles(rule: Rule, topic: Topic) -> Bool {
   :start(_)               | :start            => true
+  :end(_)                 | :end              => true
   :feed(_)                | :feed             => true
   :exception(weekdays, _) | :weekday(weekday) => weekdays.has(weekday)
   :fast(days)             | :weekday(weekday) => days.weekdays.has(weekday)
@@ -151,18 +160,27 @@ fn repeats(section: Section, topic: Topic) -> List<Mistake> {
   mistakes
 }
 
-// Such a fast is most likely a mistyped year, and then the animal would be fed on the intended day.
-fn early_fasts(section: Section) -> List<Mistake> {
-  claim if has_no_repeat(section, :start) { result.is_empty() == has_no_early_fast(section) }
-  claim lists_early_fasts(result, section)
+// Returns what kind of line this is, if it has a date before `start`.
+fn dated_before(rule: Rule, start: Date) -> Dated? {
+  match rule {
+    :fast(days) if days.dates.any(range => range.first < start.day_number()) => :fast
+    :end(last) if last < start => :end
+    else => none
+  }
+}
+
+// Such a date most likely has a mistyped year, and then the line would miss the intended day.
+fn early_dates(section: Section) -> List<Mistake> {
+  claim if has_no_repeat(section, :start) { result.is_empty() == has_no_early_date(section) }
+  claim lists_early_dates(result, section)
   claim every mistake in result { is_mistake_in(section, mistake) }
 
   some(Statement { line: start_line, rule: :start(start) }) =
     section.statements.first_where(statement => statement.rule is :start(_)) else return []
-  fault = Fault.fast_before_start(start_line)
   var mistakes = List<Mistake>()
   for statement in section.statements {
-    if statement.rule is :fast(days) and days.dates.any(fast => fast.first < start.day_number()) {
+    if dated_before(statement.rule, start) is some(dated) {
+      fault = Fault.before_start(dated, start_line)
       mistakes.push(Mistake { line: statement.line, animal: section.name, fault })
     }
   }

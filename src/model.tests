@@ -13,6 +13,7 @@ pub type Choice = usual | first_exception | second_exception | fast
 
 pub data Plan {
   start: Offset,
+  end: Offset?,  // This is from the diet's start.
   usual: Shape,
   first_exception: Shape,
   second_exception: Shape,
@@ -83,6 +84,7 @@ pub fn Plan.file(self) -> Text {
     text += "on {second} feed {bookmarked(@second_exception, "second").written()}\n"
   }
 
+  if @end is some(end) { text += "end {date_at(@start + end)}\n" }
   for (offset, length) in @fasts {
     text += "fast on {date_at(@start + offset)} to {date_at(@start + offset + length)}\n"
   }
@@ -102,6 +104,8 @@ pub fn Plan.sheets(self, last: Int) -> List<Text> {
     is_fast = @fasts.any(fast => fast.0 <= offset - @start <= fast.0 + fast.1)
     row = if offset < @start {
       "  Pip  (diet starts {date_at(@start)})"
+    } else if @end is some(end) and offset > @start + end {
+      "  Pip  (diet ended {date_at(@start + end)})"
     } else {
       match if is_fast { Choice.fast } else { @choice_on(weekday) } {
         :fast => "  Pip  FAST: serve nothing"

@@ -56,7 +56,7 @@ fn read_meal(edit input: Source, opened_on: Int?) -> Text {
   if first.starts_with("#") { fail input.problem(unspaced_comment_message) }
 
   // A rule that strayed into a rotation mustn't be taken for a meal.
-  if Keyword.from_name(first.lower_ascii()) is some(keyword) {
+  if Keyword.from_name(first.lower_ascii()) is some(keyword) and keyword.is_reserved {
     var message = "a meal that begins with `{keyword.name}` needs quotes"
     if opened_on is some(line) {
       message += ", and a rule can't be inside the [ on line {line}"

@@ -4,6 +4,7 @@ import unicode
 import ./diet { Diet }
 import ./diet_file { has_fast_dated, is_diet_of }
 import ./syntax { Section }
+import ./validity { has_line_about }
 import ./weekday { Weekday, calendar_weekday }
 
 // Returns the sheet for one date. Every animal has a row, so that none seems to be forgotten, but
@@ -24,6 +25,7 @@ fn row(animal: Diet, date: Date) -> List<Text> {
   claim result.size == 3 and result[1] == animal.name
   claim match animal.serving_on(date) {
     :not_started => result[0] == "" and result[2] == "(diet starts {animal.start})"
+    :ended(last) => result[0] == "" and result[2] == "(diet ended {last})"
     :fast => result[0] == "" and result[2] == "FAST: serve nothing"
     :exception(meal) =>
       result[0] == "[ ]" and result[2] == "{meal}  ({calendar_weekday(date).title} exception)"
@@ -32,9 +34,17 @@ fn row(animal: Diet, date: Date) -> List<Text> {
 
   match animal.serving_on(date) {
     :not_started => ["", animal.name, "(diet starts {animal.start})"]
+    :ended(last) => ["", animal.name, "(diet ended {last})"]
     :fast => ["", animal.name, "FAST: serve nothing"]
     :exception(meal) => ["[ ]", animal.name, "{meal}  ({weekday_title(date)} exception)"]
     :usual(meal) => ["[ ]", animal.name, meal]
+  }
+}
+
+spec fn is_during(section: Section, date: Date) -> Bool {
+  every statement in section.statements {
+    (if statement.rule is :start(first) { first <= date })
+      and (if statement.rule is :end(last) { date <= last })
   }
 }
 
@@ -47,11 +57,11 @@ spec fn asks_for_fast(section: Section, date: Date) -> Bool {
 // From the keeper's lines to the kitchen's row: an animal is never fed on a day that its lines make
 // a fast, and never goes without on another.
 pub proof fn rows_keep_the_fasts(section: Section, animal: Diet, date: Date) {
-  require is_diet_of(animal, section)
-  claim if date >= animal.start and asks_for_fast(section, date) {
+  require is_diet_of(animal, section), has_line_about(section, :start)
+  claim if is_during(section, date) and asks_for_fast(section, date) {
     row(animal, date)[0] == "" and row(animal, date)[2] == "FAST: serve nothing"
   }
 
   claim (row(animal, date)[0] == "[ ]")
-    == (date >= animal.start and not asks_for_fast(section, date))
+    == (is_during(section, date) and not asks_for_fast(section, date))
 }

@@ -7,13 +7,20 @@ import ./parse_menu { read_menu }
 import ./source { Problem, Source }
 import ./weekday { Weekday, Weekdays }
 
-// The words that begin a statement.
-pub type Keyword = animal | start | feed | on | fast
+// The words that begin a statement, and whether a meal that begins with one needs quotes.
+pub table Keyword | is_reserved: Bool {
+  animal          | true
+  start           | true
+  feed            | true
+  on              | true
+  fast            | true
+  end             | false
+}
 
 // An `animal` line, and the statements up to the next one.
 pub data Section { line: Int, name: Text, statements: List<Statement> = [] }
 pub data Statement { line: Int, rule: Rule }
-pub type Rule = start(Date) | feed(Menu) | exception(Weekdays, Menu) | fast(Days)
+pub type Rule = start(Date) | end(Date) | feed(Menu) | exception(Weekdays, Menu) | fast(Days)
 pub data Days { weekdays: Weekdays = Weekdays.empty(), dates: List<DateRange> = [] }
 
 // Fails with the first Problem.
@@ -69,6 +76,7 @@ fn read_statement(edit input: Source, edit sections: List<Section>) {
   rule: Rule = match Keyword.from_name(input.word().lower_ascii()) {
     some(:animal) => return sections.push(Section { line, name: read_name(edit input) })
     some(:start) => :start(read_date(edit input))
+    some(:end) => :end(read_date(edit input))
     some(:feed) => :feed(read_feed(edit input))
     some(:on) => {
       days = read_days(edit input)
@@ -80,7 +88,7 @@ fn read_statement(edit input: Source, edit sections: List<Section>) {
       expect_keyword(edit input, "on", "fast on Monday")
       :fast(read_days(edit input))
     }
-    none => fail input.problem("expected `animal`, `start`, `feed`, `on` or `fast`")
+    none => fail input.problem("expected `animal`, `start`, `feed`, `on`, `fast` or `end`")
   }
 
   edit section = sections.last()

@@ -43,10 +43,10 @@ test "an invisible character can't be a meal, or turn a comment, a rule or a num
 test "a malformed statement is rejected" {
   expect problem_in("\nfeed clams") == "2: expected an `animal` line before this"
   expect problem_in(each("otter Pip", "]", "#note"))
-    == "1: expected `animal`, `start`, `feed`, `on` or `fast`"
+    == "1: expected `animal`, `start`, `feed`, `on`, `fast` or `end`"
   expect problem_in("animal # Pip") == "1: expected the animal's name"
   expect problem_in("animal Lion, old") == "1: put the whole name in quotes"
-  expect problem_in("animal Pip\nstart {each("", "2027-02-29", "1/2/2027")}")
+  expect problem_in("animal Pip\n{each("start", "end")} {each("", "2027-02-29", "1/2/2027")}")
     == "2: expected a real date, such as 2027-01-31"
   expect problem_in("animal Pip\n{each("start 2027-01-01 noon", "feed [a]]", "feed a [b]")}")
     == "2: expected the end of the line"

@@ -10,6 +10,7 @@ import ./weekday { Weekday, Weekdays }
 type Line =
   | animal
   | start(Offset)
+  | end(Offset)
   | feed(Shape)
   | exception(Span, Spans, Shape)
   | fast(Day, MoreDays)
@@ -106,6 +107,10 @@ fn Writer.rule(edit self, line: Line) -> Rule? {
     :start(offset) => {
       @word("start")
       :start(@date(offset))
+    }
+    :end(offset) => {
+      @word("end")
+      :end(@date(offset))
     }
     :feed(shape) => {
       @word("feed")

@@ -5,6 +5,7 @@ import ./syntax { Rule, Section }
 pub spec fn is_about(rule: Rule, topic: Topic) -> Bool {
   match topic {
     :start => rule is :start(_)
+    :end => rule is :end(_)
     :feed => rule is :feed(_)
     :weekday(weekday) => (rule is :exception(weekdays, _) and weekdays.has(weekday))
       or (rule is :fast(days) and days.weekdays.has(weekday))
@@ -22,17 +23,19 @@ pub spec fn is_repeat(section: Section, topic: Topic, earlier: Int, later: Int) 
     and is_about(section.statements[later].rule, topic)
 }
 
-pub spec fn fasts_before(fasting: Rule, starting: Rule) -> Bool {
-  fasting is :fast(days)
-    and starting is :start(start)
-    and any fast in days.dates { fast.first < start.day_number() }
+pub spec fn is_early(dated: Rule, starting: Rule) -> Bool {
+  starting is :start(start) and match dated {
+    :start(_) | :feed(_) | :exception(_, _) => false
+    :end(last) => last < start
+    :fast(days) => any range in days.dates { range.first < start.day_number() }
+  }
 }
 
 pub spec fn is_valid_section(section: Section) -> Bool {
   has_line_about(section, :start)
     and has_line_about(section, :feed)
     and every topic: Topic { has_no_repeat(section, topic) }
-    and has_no_early_fast(section)
+    and has_no_early_date(section)
 }
 
 pub spec fn has_no_repeat(section: Section, topic: Topic) -> Bool {
@@ -41,9 +44,9 @@ pub spec fn has_no_repeat(section: Section, topic: Topic) -> Bool {
   }
 }
 
-pub spec fn has_no_early_fast(section: Section) -> Bool {
-  every fasting in section.statements {
-    every starting in section.statements { not fasts_before(fasting.rule, starting.rule) }
+pub spec fn has_no_early_date(section: Section) -> Bool {
+  every dated in section.statements {
+    every starting in section.statements { not is_early(dated.rule, starting.rule) }
   }
 }
 
@@ -58,9 +61,9 @@ pub spec fn is_mistake_in(section: Section, mistake: Mistake) -> Bool {
         statements[earlier].line == first_line and is_repeat(section, topic, earlier, later)
       }
     }
-    :fast_before_start(start_line) => any fasting in statements {
-      fasting.line == mistake.line and any starting in statements {
-        starting.line == start_line and fasts_before(fasting.rule, starting.rule)
+    :before_start(_, start_line) => any dated in statements {
+      dated.line == mistake.line and any starting in statements {
+        starting.line == start_line and is_early(dated.rule, starting.rule)
       }
     }
     :second_diet(_) => false
@@ -90,12 +93,12 @@ pub spec fn lists_missing_lines(mistakes: [Mistake], section: Section) -> Bool {
 }
 
 // A diet with two `start` lines has no one start to be before.
-pub spec fn lists_early_fasts(mistakes: [Mistake], section: Section) -> Bool {
-  not has_no_repeat(section, :start) or every fasting in section.statements {
+pub spec fn lists_early_dates(mistakes: [Mistake], section: Section) -> Bool {
+  not has_no_repeat(section, :start) or every dated in section.statements {
     every starting in section.statements {
-      if fasts_before(fasting.rule, starting.rule) {
+      if is_early(dated.rule, starting.rule) {
         any mistake in mistakes {
-          mistake.line == fasting.line and mistake.fault is :fast_before_start(_)
+          mistake.line == dated.line and mistake.fault is :before_start(_, _)
         }
       }
     }
@@ -104,7 +107,7 @@ pub spec fn lists_early_fasts(mistakes: [Mistake], section: Section) -> Bool {
 
 pub spec fn lists_mistakes_in(mistakes: [Mistake], section: Section) -> Bool {
   lists_missing_lines(mistakes, section)
-    and lists_early_fasts(mistakes, section)
+    and lists_early_dates(mistakes, section)
     and every topic: Topic { lists_repeats(mistakes, section, topic) }
 }
 
