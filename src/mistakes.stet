@@ -4,26 +4,13 @@ import unicode
 import ./syntax { Rule, Section, Statement }
 import ./validity {
   has_no_second_diet, is_same_animal, is_second_diet, lists_second_diets, is_valid_file,
-  has_line_about, has_no_early_date, has_no_repeat, is_mistake_in, is_valid_section,
+  has_line_about, is_about, has_no_early_date, has_no_repeat, is_mistake_in, is_valid_section,
   lists_early_dates, lists_missing_lines, lists_mistakes_in, lists_repeats,
 }
-import ./weekday { Weekday }
+import ./weekday { Weekday, Weekdays }
 
 // What only one line of a diet may settle.
 pub type Topic = start | end | feed | weekday(Weekday)
-
-const topics: [Topic; 10] = [
-  :start,
-  :end,
-  :feed,
-  :weekday(:monday),
-  :weekday(:tuesday),
-  :weekday(:wednesday),
-  :weekday(:thursday),
-  :weekday(:friday),
-  :weekday(:saturday),
-  :weekday(:sunday),
-]
 
 // The lines whose dates mustn't be before the start.
 pub table Dated | noun: Str {
@@ -96,24 +83,7 @@ fn mistakes_in(section: Section) -> List<Mistake> {
   claim every mistake in result { is_mistake_in(section, mistake) }
   claim lists_mistakes_in(result, section)
 
-  missing_lines(section) + all_repeats(section) + early_dates(section)
-}
-
-fn all_repeats(section: Section) -> List<Mistake> {
-  claim result.is_empty() == every topic: Topic { has_no_repeat(section, topic) }
-  claim every mistake in result { is_mistake_in(section, mistake) }
-  claim every topic: Topic { lists_repeats(result, section, topic) }
-
-  var mistakes = List<Mistake>()
-  for at, topic in topics {
-    invariant mistakes.is_empty() == every done in topics[..at] { has_no_repeat(section, done) }
-    invariant every done in topics[..at] { lists_repeats(mistakes, section, done) }
-
-    mistakes.append(repeats(section, topic))
-  }
-
-  prove every topic: Topic { topics.has(topic) }
-  mistakes
+  missing_lines(section) + repeats(section) + early_dates(section)
 }
 
 fn missing_lines(section: Section) -> List<Mistake> {
@@ -133,27 +103,41 @@ fn missing_lines(section: Section) -> List<Mistake> {
   mistakes
 }
 
-table settles(rule: Rule, topic: Topic) -> Bool {
-  :start(_)               | :start            => true
-  :end(_)                 | :end              => true
-  :feed(_)                | :feed             => true
-  :exception(weekdays, _) | :weekday(weekday) => weekdays.has(weekday)
-  :fast(days)             | :weekday(weekday) => days.weekdays.has(weekday)
-  _                       | _                 => false
+fn topics_of(rule: Rule) -> List<Topic> {
+  claim every topic: Topic { result.has(topic) == is_about(rule, topic) }
+
+  match rule {
+    :start(_) => [:start]
+    :end(_) => [:end]
+    :feed(_) => [:feed]
+    :exception(weekdays, _) => weekday_topics(weekdays)
+    :fast(days) => weekday_topics(days.weekdays)
+  }
+}
+
+fn weekday_topics(weekdays: Weekdays) -> List<Topic> {
+  var topics = List<Topic>()
+  for weekday in Weekday.all {
+    if weekdays.has(weekday) { topics.push(:weekday(weekday)) }
+  }
+
+  topics
 }
 
 // Sets each later line about a topic against the first one.
-fn repeats(section: Section, topic: Topic) -> List<Mistake> {
-  claim result.is_empty() == has_no_repeat(section, topic)
+fn repeats(section: Section) -> List<Mistake> {
+  claim result.is_empty() == every topic: Topic { has_no_repeat(section, topic) }
   claim every mistake in result { is_mistake_in(section, mistake) }
-  claim lists_repeats(result, section, topic)
+  claim every topic: Topic { lists_repeats(result, section, topic) }
 
-  first = section.statements.find_where(statement => settles(statement.rule, topic)) else return []
-  fault = Fault.settled_twice(topic, section.statements[first].line)
-  var mistakes = List<Mistake>()
+  var first_about = Map<Topic, Size>(), mistakes = List<Mistake>()
   for at, statement in section.statements {
-    if at > first and settles(statement.rule, topic) {
-      mistakes.push(Mistake { line: statement.line, animal: section.name, fault })
+    for topic in topics_of(statement.rule) {
+      first = first_about.get_or_insert(topic, at)
+      if first != at {
+        fault = Fault.settled_twice(topic, section.statements[first].line)
+        mistakes.push(Mistake { line: statement.line, animal: section.name, fault })
+      }
     }
   }
 
