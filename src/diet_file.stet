@@ -1,23 +1,24 @@
 // Turns a diet file into diets, or into the list of its mistakes.
 import time { Date }
 import ./date_set { DateRange, DateSet, includes }
-import ./diet { Diet, WeeklyRule }
+import ./diet { Diet }
 import ./mistakes { Mistake, find_mistakes }
+import ./schedule { Schedule, StandingRule, settle_every_day, undated }
 import ./source { Problem }
 import ./syntax { Rule, Section, Statement }
 import ./validity { has_no_repeat, is_about, is_repeat, is_valid_file, is_valid_section }
-import ./weekday { Weekday }
 
 // The problems are in the order of their lines.
 pub data Rejected { problems: List<Problem> }
 
-// The rule that a statement gives for weekdays, if it names any.
-pub spec fn weekly_rule_in(rule: Rule) -> WeeklyRule? {
+// The usual menu or the rule for weekdays that a statement gives, if any.
+pub spec fn standing_rule_in(rule: Rule) -> StandingRule? {
   match rule {
-    :exception(weekdays, menu) => WeeklyRule { weekdays, action: :feed(menu) }
-    :fast(days) if not days.weekdays.is_empty() => WeeklyRule {
-      weekdays: days.weekdays,
-      action: :fast,
+    :feed(menu) => StandingRule { from: undated, effect: :feed(menu) }
+    :exception(weekdays, menu) => StandingRule { from: undated, effect: :exception(weekdays, menu) }
+    :fast(days) if not days.weekdays.is_empty() => StandingRule {
+      from: undated,
+      effect: :fast(days.weekdays),
     }
     else => none
   }
@@ -34,10 +35,12 @@ pub spec fn is_diet_of(built: Diet, section: Section) -> Bool {
     and every statement in statements {
       (if statement.rule is :start(start) { built.start == start })
         and (if statement.rule is :end(end) { built.end == end })
-        and (if statement.rule is :feed(usual) { built.usual == usual })
     }
     and (built.end is none or any statement in statements { statement.rule is :end(_) })
-    and built.weekly == statements.filter_map(statement => weekly_rule_in(statement.rule))
+    and is_permutation(
+      built.schedule.rules,
+      statements.filter_map(each => standing_rule_in(each.rule)),
+    )
     and every day: Int { built.has_dated_fast(day) == has_fast_dated(statements, day) }
 }
 
@@ -109,17 +112,13 @@ fn build_diet(section: Section) -> Diet {
 
   some(:start(start)) = section.statements.first_where(each => each.rule is :start(_))?.rule
     else panic("a diet with no `start` line was rejected")
-  some(:feed(usual)) = section.statements.first_where(each => each.rule is :feed(_))?.rule
-    else panic("a diet with no `feed` line was rejected")
-  var built = Diet.new(
+  Diet.new(
     section.name,
     start,
     last_day(section.statements),
-    usual,
+    Schedule.of(standing_rules(section)),
     DateSet.of(dated_fasts(section.statements)),
   )
-  add_weekly_rules(edit built, section)
-  built
 }
 
 fn last_day(statements: [Statement]) -> Date? {
@@ -127,31 +126,25 @@ fn last_day(statements: [Statement]) -> Date? {
   last
 }
 
-fn add_weekly_rules(edit built: Diet, section: Section) {
-  proved require built.weekly.is_empty()
-  proved require every weekday: Weekday { has_no_repeat(section, :weekday(weekday)) }
-  claim built.weekly == section.statements.filter_map(statement => weekly_rule_in(statement.rule))
-  claim built.name == old built.name and built.start == old built.start
-  claim built.usual == old built.usual and built.fasts == old built.fasts
+fn standing_rules(section: Section) -> List<StandingRule> {
+  proved require is_valid_section(section)
+  claim result == section.statements.filter_map(each => standing_rule_in(each.rule))
+  claim settle_every_day(result)
 
-  for at, statement in section.statements {
-    // A weekday that has a rule is in no later statement.
-    invariant every weekday: Weekday {
-      if built.weekly.any(rule => rule.weekdays.has(weekday)) {
-        every later in at..section.statements.size {
-          not is_about(section.statements[later].rule, :weekday(weekday))
-        }
-      }
-    }
-
+  var rules = List<StandingRule>()
+  for statement in section.statements {
     match statement.rule {
-      :start(_) | :end(_) | :feed(_) => {}
-      :exception(weekdays, menu) => built.add_weekly(WeeklyRule { weekdays, action: :feed(menu) })
+      :start(_) | :end(_) => {}
+      :feed(menu) => rules.push(StandingRule { from: undated, effect: :feed(menu) })
+      :exception(weekdays, menu) =>
+        rules.push(StandingRule { from: undated, effect: :exception(weekdays, menu) })
       :fast(days) => if not days.weekdays.is_empty() {
-        built.add_weekly(WeeklyRule { weekdays: days.weekdays, action: :fast })
+        rules.push(StandingRule { from: undated, effect: :fast(days.weekdays) })
       }
     }
   }
+
+  rules
 }
 
 fn dated_fasts(statements: [Statement]) -> List<DateRange> {

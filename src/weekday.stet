@@ -36,6 +36,8 @@ pub fn Weekday.on(day: DayNumber) -> Weekday {
   Weekday.all[(day + 3).floor_mod(7)]
 }
 
+pub spec fn weekday_of(day: Int) -> Weekday { Weekday.all[(day + 3).floor_mod(7)] }
+
 // Reads a name such as "Monday" or "mon", in any case.
 pub fn Weekday.parse(word: Str) -> Weekday? {
   name = word.lower_ascii()
@@ -64,6 +66,16 @@ pub fn Weekdays.add(edit self, weekday: Weekday) {
   claim every other: Weekday { @has(other) == (other == weekday or (old self).has(other)) }
 
   @is_chosen[Int(weekday)] = true
+}
+
+pub fn Weekdays.add_all(edit self, others: Weekdays) {
+  claim every weekday: Weekday {
+    @has(weekday) == ((old self).has(weekday) or others.has(weekday))
+  }
+
+  for index in 0..7 {
+    if others.is_chosen[index] { @is_chosen[index] = true }
+  }
 }
 
 pub fn Weekdays.remove_all(edit self, others: Weekdays) {
