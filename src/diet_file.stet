@@ -2,7 +2,7 @@
 import time { Date }
 import ./date_set { DateRange, DateSet, includes }
 import ./diet { Diet }
-import ./mistakes { Mistake, find_mistakes }
+import ./mistakes { Mistake, Topic, find_mistakes }
 import ./schedule { Schedule, StandingRule, settle_every_day, undated }
 import ./source { Problem }
 import ./syntax { Rule, Section, Statement }
@@ -20,6 +20,7 @@ pub spec fn standing_rule_in(rule: Rule) -> StandingRule? {
       from: undated,
       effect: :fast(days.weekdays),
     }
+    :change(date, effect) => StandingRule { from: date.day_number(), effect }
     else => none
   }
 }
@@ -90,17 +91,24 @@ fn explain(mistake: Mistake) -> Problem {
   message = match mistake.fault {
     :no_start => "{animal} has no `start` line"
     :no_feed => "{animal} has no `feed` line"
-    :settled_twice(:start, other) => conflict(other, "{animal} has two `start` lines")
-    :settled_twice(:end, other) => conflict(other, "{animal} has two `end` lines")
-    :settled_twice(:feed, other) => conflict(other, "{animal} has two `feed` lines")
-    :settled_twice(:weekday(day), other) =>
-      conflict(other, "{animal} has two rules for {day.title}")
+    :settled_twice(topic, other) => conflict(other, "{animal} has two {lines_about(topic)}")
     :before_start(dated, other) =>
       conflict(other, "{animal} has {dated.noun} before the diet starts")
     :second_diet(other) => conflict(other, "{animal} has two diets")
   }
 
   Problem { line: mistake.line, message }
+}
+
+fn lines_about(topic: Topic) -> Text {
+  match topic {
+    :start => "`start` lines"
+    :end => "`end` lines"
+    :standing(from, :usual_menu) if from == undated => "`feed` lines"
+    :standing(from, :weekday(day)) if from == undated => "rules for {day.title}"
+    :standing(from, :usual_menu) => "usual menus from {Date.from_day_number(from)}"
+    :standing(from, :weekday(day)) => "rules for {day.title} from {Date.from_day_number(from)}"
+  }
 }
 
 fn conflict(other_line: Int, reason: Str) -> Text { "conflicts with line {other_line}: {reason}" }
@@ -135,6 +143,7 @@ fn standing_rules(section: Section) -> List<StandingRule> {
   for statement in section.statements {
     match statement.rule {
       :start(_) | :end(_) => {}
+      :change(date, effect) => rules.push(StandingRule { from: date.day_number(), effect })
       :feed(menu) => rules.push(StandingRule { from: undated, effect: :feed(menu) })
       :exception(weekdays, menu) =>
         rules.push(StandingRule { from: undated, effect: :exception(weekdays, menu) })

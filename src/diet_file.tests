@@ -146,3 +146,30 @@ test "a diet has at most one end, which isn't before its start" {
     "6: conflicts with line 2: Pip has an end before the diet starts",
   ]
 }
+
+test "two changes from one date can't name the same thing, even if they agree" {
+  changes = """
+    from 2027-02-01 feed bran
+    from 2027-02-01 fast on Mon to Wed
+    from 2027-02-02 on Tuesday feed figs
+    from 2027-02-01 usual on Tuesday, Wed, Thu
+    from 2027-02-01 feed bran
+    from 2027-02-01 on Thu feed figs
+    end 2027-01-31
+    """
+  expect problems_in("{pip}{changes}") == [
+    "7: conflicts with line 5: Pip has two rules for Tuesday from 2027-02-01",
+    "7: conflicts with line 5: Pip has two rules for Wednesday from 2027-02-01",
+    "8: conflicts with line 4: Pip has two usual menus from 2027-02-01",
+    "9: conflicts with line 7: Pip has two rules for Thursday from 2027-02-01",
+  ]
+}
+
+test "a change may be dated on the start, but not before it, and isn't a `feed` line" {
+  change = each("feed bran", "usual on Mon, Tue")
+  expect problems_in("{pip}fast on Mon\nfrom 2027-01-04 {change}").is_empty()
+  expect problems_in("{pip}from 2027-01-03 {change}")
+    == ["4: conflicts with line 2: Pip has a change before the diet starts"]
+  expect problems_in("animal Bo\nstart 2027-01-04\nfrom 2027-01-04 {change}")
+    == ["1: Bo has no `feed` line"]
+}

@@ -1,20 +1,22 @@
 // Finds the statements that conflict or are missing, in a file whose syntax is right.
 import time { Date }
 import unicode
+import ./schedule { Since, Subject, undated }
 import ./syntax { Rule, Section, Statement }
 import ./validity {
-  has_no_second_diet, is_same_animal, is_second_diet, lists_second_diets, is_valid_file,
+  has_no_second_diet, is_same_animal, is_second_diet, lists_second_diets, is_valid_file, feed_line,
   has_line_about, is_about, has_no_early_date, has_no_repeat, is_mistake_in, is_valid_section,
   lists_early_dates, lists_missing_lines, lists_mistakes_in, lists_repeats,
 }
 import ./weekday { Weekday, Weekdays }
 
 // What only one line of a diet may settle.
-pub type Topic = start | end | feed | weekday(Weekday)
+pub type Topic = start | end | standing(from: Since, subject: Subject)
 
 // The lines whose dates mustn't be before the start.
 pub table Dated | noun: Str {
   fast          | "a fast"
+  change        | "a change"
   end           | "an end"
 }
 
@@ -87,7 +89,8 @@ fn mistakes_in(section: Section) -> List<Mistake> {
 }
 
 fn missing_lines(section: Section) -> List<Mistake> {
-  claim result.is_empty() == (has_line_about(section, :start) and has_line_about(section, :feed))
+  claim result.is_empty()
+    == (has_line_about(section, :start) and has_line_about(section, feed_line))
   claim lists_missing_lines(result, section)
   claim every mistake in result { is_mistake_in(section, mistake) }
 
@@ -109,16 +112,18 @@ fn topics_of(rule: Rule) -> List<Topic> {
   match rule {
     :start(_) => [:start]
     :end(_) => [:end]
-    :feed(_) => [:feed]
-    :exception(weekdays, _) => weekday_topics(weekdays)
-    :fast(days) => weekday_topics(days.weekdays)
+    :feed(_) => [:standing(undated, :usual_menu)]
+    :exception(weekdays, _) => weekday_topics(undated, weekdays)
+    :fast(days) => weekday_topics(undated, days.weekdays)
+    :change(from, :feed(_)) => [:standing(from.day_number(), :usual_menu)]
+    :change(from, effect) => weekday_topics(from.day_number(), effect.weekdays())
   }
 }
 
-fn weekday_topics(weekdays: Weekdays) -> List<Topic> {
+fn weekday_topics(from: Since, weekdays: Weekdays) -> List<Topic> {
   var topics = List<Topic>()
   for weekday in Weekday.all {
-    if weekdays.has(weekday) { topics.push(:weekday(weekday)) }
+    if weekdays.has(weekday) { topics.push(:standing(from, :weekday(weekday))) }
   }
 
   topics
@@ -148,6 +153,7 @@ fn repeats(section: Section) -> List<Mistake> {
 fn dated_before(rule: Rule, start: Date) -> Dated? {
   match rule {
     :fast(days) if days.dates.any(range => range.first < start.day_number()) => :fast
+    :change(from, _) if from < start => :change
     :end(last) if last < start => :end
     else => none
   }

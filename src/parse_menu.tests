@@ -86,3 +86,7 @@ test "a meal isn't split at a comma inside quotation marks" {
 test "a meal may begin with `end`" {
   expect written(parsed("[end cuts, End]")) == "[<end cuts> <End>]"
 }
+
+test "a meal may begin with `from` or `usual`" {
+  expect written(parsed("[from the freezer, usual mix]")) == "[<from the freezer> <usual mix>]"
+}

@@ -2,7 +2,8 @@
 import time { Date }
 import unicode
 import ./diet { Diet }
-import ./diet_file { has_fast_dated, is_diet_of }
+import ./diet_file { has_fast_dated, is_diet_of, standing_rule_in }
+import ./schedule { Subject, names }
 import ./syntax { Section }
 import ./validity { has_line_about }
 import ./weekday { Weekday, calendar_weekday }
@@ -48,10 +49,24 @@ spec fn is_during(section: Section, date: Date) -> Bool {
   }
 }
 
-spec fn asks_for_fast(section: Section, date: Date) -> Bool {
-  has_fast_dated(section.statements, date.day_number()) or any statement in section.statements {
-    statement.rule is :fast(days) and days.weekdays.has(calendar_weekday(date))
+// Whether a line makes this a weekly fast, and no later-dated line has replaced it by now.
+spec fn has_weekly_fast(section: Section, date: Date) -> Bool {
+  weekday = Subject.weekday(calendar_weekday(date))
+  any fasting in section.statements {
+    standing_rule_in(fasting.rule) is some(fast)
+      and fast.effect is :fast(_)
+      and names(fast.effect, weekday)
+      and fast.from <= date.day_number()
+      and not any other in section.statements {
+        standing_rule_in(other.rule) is some(later)
+          and names(later.effect, weekday)
+          and fast.from < later.from <= date.day_number()
+      }
   }
+}
+
+spec fn asks_for_fast(section: Section, date: Date) -> Bool {
+  has_fast_dated(section.statements, date.day_number()) or has_weekly_fast(section, date)
 }
 
 // From the keeper's lines to the kitchen's row: an animal is never fed on a day that its lines make

@@ -4,6 +4,7 @@ import unicode
 import ./date_set { DateRange }
 import ./menu { Menu }
 import ./parse_menu { read_menu }
+import ./schedule { Effect }
 import ./source { Problem, Source }
 import ./weekday { Weekday, Weekdays }
 
@@ -14,13 +15,22 @@ pub table Keyword | is_reserved: Bool {
   feed            | true
   on              | true
   fast            | true
+  from            | false
   end             | false
 }
 
 // An `animal` line, and the statements up to the next one.
 pub data Section { line: Int, name: Text, statements: List<Statement> = [] }
 pub data Statement { line: Int, rule: Rule }
-pub type Rule = start(Date) | end(Date) | feed(Menu) | exception(Weekdays, Menu) | fast(Days)
+
+pub type Rule =
+  | start(Date)
+  | end(Date)
+  | feed(Menu)
+  | exception(Weekdays, Menu)
+  | fast(Days)
+  | change(Date, Effect)
+
 pub data Days { weekdays: Weekdays = Weekdays.empty(), dates: List<DateRange> = [] }
 
 // Fails with the first Problem.
@@ -73,7 +83,8 @@ fn is_stray_invisible(previous: Char, c: Char) -> Bool {
 
 fn read_statement(edit input: Source, edit sections: List<Section>) {
   line = input.line
-  rule: Rule = match Keyword.from_name(input.word().lower_ascii()) {
+  word = input.word().lower_ascii()
+  rule: Rule = match Keyword.from_name(word) {
     some(:animal) => return sections.push(Section { line, name: read_name(edit input) })
     some(:start) => :start(read_date(edit input))
     some(:end) => :end(read_date(edit input))
@@ -88,12 +99,46 @@ fn read_statement(edit input: Source, edit sections: List<Section>) {
       expect_keyword(edit input, "on", "fast on Monday")
       :fast(read_days(edit input))
     }
-    none => fail input.problem("expected `animal`, `start`, `feed`, `on`, `fast` or `end`")
+    some(:from) => :change(read_date(edit input), read_change(edit input))
+    none if word == "usual" =>
+      fail input.problem("`usual` needs a date, as in `from 2027-04-01 usual on Monday`")
+    none => fail input.problem("expected `animal`, `start`, `feed`, `on`, `fast`, `from` or `end`")
   }
 
   edit section = sections.last()
     else fail Problem { line, message: "expected an `animal` line before this" }
   section.statements.push(Statement { line, rule })
+}
+
+// Reads what follows `from DATE`.
+fn read_change(edit input: Source) -> Effect {
+  if input.eat_keyword("feed") { return :feed(read_feed(edit input)) }
+  if input.eat_keyword("on") {
+    weekdays = read_changed_weekdays(edit input)
+    expect_keyword(edit input, "feed", "from 2027-02-01 on Sunday feed ice block")
+    return :exception(weekdays, read_feed(edit input))
+  }
+
+  if input.eat_keyword("fast") {
+    expect_keyword(edit input, "on", "from 2027-02-01 fast on Monday")
+    return :fast(read_changed_weekdays(edit input))
+  }
+
+  if input.eat_keyword("usual") {
+    expect_keyword(edit input, "on", "from 2027-02-01 usual on Monday")
+    return :usual(read_changed_weekdays(edit input))
+  }
+
+  fail input.problem("expected `feed`, `on`, `fast` or `usual` after the date")
+}
+
+fn read_changed_weekdays(edit input: Source) -> Weekdays {
+  days = read_days(edit input)
+  if not days.dates.is_empty() {
+    fail input.problem("after `on`, a change takes only weekdays")
+  }
+
+  days.weekdays
 }
 
 fn expect_keyword(edit input: Source, keyword: Str, example: Str) {

@@ -43,7 +43,7 @@ test "an invisible character can't be a meal, or turn a comment, a rule or a num
 test "a malformed statement is rejected" {
   expect problem_in("\nfeed clams") == "2: expected an `animal` line before this"
   expect problem_in(each("otter Pip", "]", "#note"))
-    == "1: expected `animal`, `start`, `feed`, `on`, `fast` or `end`"
+    == "1: expected `animal`, `start`, `feed`, `on`, `fast`, `from` or `end`"
   expect problem_in("animal # Pip") == "1: expected the animal's name"
   expect problem_in("animal Lion, old") == "1: put the whole name in quotes"
   expect problem_in("animal Pip\n{each("start", "end")} {each("", "2027-02-29", "1/2/2027")}")
@@ -91,4 +91,27 @@ test "misused dates are rejected" {
   expect problem_in("animal Pip\nfast on 2027-01-03 to Friday")
     == "2: expected a real date, such as 2027-01-31"
   expect problem_in("animal Pip\non 2027-01-03 feed cake") == "2: only a fast can be on a date"
+}
+
+test "a malformed change is rejected" {
+  expect problem_in("animal Pip\nfrom {each("feed hay", "Monday feed hay", "2027-02-30 feed hay")}")
+    == "2: expected a real date, such as 2027-01-31"
+  from = "animal Pip\nfrom 2027-02-01"
+  expect problem_in("{from} {each("", "hay", "end 2027-03-01", "to 2027-03-01 feed hay")}")
+    == "2: expected `feed`, `on`, `fast` or `usual` after the date"
+  expect problem_in("{from} usual Monday")
+    == "2: expected `on`, as in `from 2027-02-01 usual on Monday`"
+  expect problem_in("{from} fast") == "2: expected `on`, as in `from 2027-02-01 fast on Monday`"
+  expect problem_in("{from} on Mon hay")
+    == "2: expected `feed`, as in `from 2027-02-01 on Sunday feed ice block`"
+  expect problem_in("{from} usual on Mon feed hay") == "2: expected the end of the line"
+  expect problem_in("animal Pip\nUsual on Monday")
+    == "2: `usual` needs a date, as in `from 2027-04-01 usual on Monday`"
+}
+
+test "a change takes no dates after `on`" {
+  days = each("2027-02-02", "Mon, 2027-02-02 to 2027-02-03")
+  change = each("on {days} feed hay", "fast on {days}", "usual on {days}")
+  expect problem_in("animal Pip\nfrom 2027-02-01 {change}")
+    == "2: after `on`, a change takes only weekdays"
 }

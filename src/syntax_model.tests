@@ -4,6 +4,7 @@ import time { Date }
 import ./date_set { DateRange }
 import ./menu { Menu }
 import ./model { Length, Offset, Shape, date_at }
+import ./schedule { Effect }
 import ./syntax { Days, Rule, Section, Statement }
 import ./weekday { Weekday, Weekdays }
 
@@ -14,7 +15,9 @@ type Line =
   | feed(Shape)
   | exception(Span, Spans, Shape)
   | fast(Day, MoreDays)
+  | change(Offset, Change)
 
+type Change = feed(Shape) | exception(Span, Spans, Shape) | fast(Span, Spans) | usual(Span, Spans)
 type Span = one(Weekday) | range(Weekday, Weekday)
 type Spans = List<Span> where it.size <= 2
 type Day = weekly(Span) | dated(Offset, Length)
@@ -97,6 +100,33 @@ fn Writer.days(edit self, days: [Day]) -> Days {
   Days { weekdays, dates }
 }
 
+fn Writer.on_weekdays(edit self, first: Span, rest: [Span]) -> Weekdays {
+  @word("on")
+  @days([Day.weekly(first)] + rest.map(span => Day.weekly(span))).weekdays
+}
+
+fn Writer.change(edit self, change: Change) -> Effect {
+  match change {
+    :feed(shape) => {
+      @word("feed")
+      :feed(@menu(shape))
+    }
+    :exception(first, rest, shape) => {
+      weekdays = @on_weekdays(first, rest)
+      @word("feed")
+      :exception(weekdays, @menu(shape))
+    }
+    :fast(first, rest) => {
+      @word("fast")
+      :fast(@on_weekdays(first, rest))
+    }
+    :usual(first, rest) => {
+      @word("usual")
+      :usual(@on_weekdays(first, rest))
+    }
+  }
+}
+
 // Returns none for an `animal` line, and leaves its name to the caller.
 fn Writer.rule(edit self, line: Line) -> Rule? {
   match line {
@@ -117,14 +147,17 @@ fn Writer.rule(edit self, line: Line) -> Rule? {
       :feed(@menu(shape))
     }
     :exception(first, rest, shape) => {
-      @word("on")
-      days = @days([Day.weekly(first)] + rest.map(span => Day.weekly(span)))
+      weekdays = @on_weekdays(first, rest)
       @word("feed")
-      :exception(days.weekdays, @menu(shape))
+      :exception(weekdays, @menu(shape))
     }
     :fast(first, rest) => {
       @word("fast on")
       :fast(@days([first] + rest))
+    }
+    :change(offset, change) => {
+      @word("from")
+      :change(@date(offset), @change(change))
     }
   }
 }

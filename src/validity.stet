@@ -1,14 +1,23 @@
 // What makes a diet file valid, for claims to use. None of this runs.
 import ./mistakes { Mistake, Topic, animal_key }
+import ./schedule { names, undated }
 import ./syntax { Rule, Section }
+
+// A change to the usual menu doesn't stand in for this.
+pub const feed_line: Topic = :standing(undated, :usual_menu)
 
 pub spec fn is_about(rule: Rule, topic: Topic) -> Bool {
   match topic {
     :start => rule is :start(_)
     :end => rule is :end(_)
-    :feed => rule is :feed(_)
-    :weekday(weekday) => (rule is :exception(weekdays, _) and weekdays.has(weekday))
-      or (rule is :fast(days) and days.weekdays.has(weekday))
+    :standing(from, subject) => match rule {
+      :start(_) | :end(_) => false
+      :feed(_) => from == undated and subject is :usual_menu
+      :exception(weekdays, _) =>
+        from == undated and subject is :weekday(weekday) and weekdays.has(weekday)
+      :fast(days) => from == undated and subject is :weekday(weekday) and days.weekdays.has(weekday)
+      :change(date, effect) => from == date.day_number() and names(effect, subject)
+    }
   }
 }
 
@@ -26,14 +35,14 @@ pub spec fn is_repeat(section: Section, topic: Topic, earlier: Int, later: Int) 
 pub spec fn is_early(dated: Rule, starting: Rule) -> Bool {
   starting is :start(start) and match dated {
     :start(_) | :feed(_) | :exception(_, _) => false
-    :end(last) => last < start
+    :end(date) | :change(date, _) => date < start
     :fast(days) => any range in days.dates { range.first < start.day_number() }
   }
 }
 
 pub spec fn is_valid_section(section: Section) -> Bool {
   has_line_about(section, :start)
-    and has_line_about(section, :feed)
+    and has_line_about(section, feed_line)
     and every topic: Topic { has_no_repeat(section, topic) }
     and has_no_early_date(section)
 }
@@ -55,7 +64,7 @@ pub spec fn is_mistake_in(section: Section, mistake: Mistake) -> Bool {
   statements = section.statements
   mistake.animal == section.name and match mistake.fault {
     :no_start => mistake.line == section.line and not has_line_about(section, :start)
-    :no_feed => mistake.line == section.line and not has_line_about(section, :feed)
+    :no_feed => mistake.line == section.line and not has_line_about(section, feed_line)
     :settled_twice(topic, first_line) => any later in 0..statements.size {
       statements[later].line == mistake.line and any earlier in 0..later {
         statements[earlier].line == first_line and is_repeat(section, topic, earlier, later)
@@ -88,7 +97,7 @@ pub spec fn lists_repeats(mistakes: [Mistake], section: Section, topic: Topic) -
 pub spec fn lists_missing_lines(mistakes: [Mistake], section: Section) -> Bool {
   (has_line_about(section, :start)
       or any mistake in mistakes { mistake.line == section.line and mistake.fault is :no_start })
-    and (has_line_about(section, :feed)
+    and (has_line_about(section, feed_line)
       or any mistake in mistakes { mistake.line == section.line and mistake.fault is :no_feed })
 }
 
