@@ -151,11 +151,11 @@ fn check_file(bytes: [u8]) {
   }
 }
 
-fn expect_rejected_at(line: Int, rules: Str) {
+fn expect_rejected_at(line: Int, rules: Str, reason: Str = "") {
   with_file("animal Tam\nstart 2027-01-04\n{rules}\n", () => {
     run = run_command("zoo --from 2027-01-04 --to 2027-01-06")
     expect run.stdout == ""
-    expect run.exit_code == 1 and run.stderr.starts_with("zoo:{line}: ")
+    expect run.exit_code == 1 and run.stderr.starts_with("zoo:{line}: {reason}")
   })
 }
 
@@ -234,4 +234,80 @@ test "an animal's row says when its diet ended, even on a later fast" with scena
   with_file("{zoo}\nend 2027-01-06\nfast on 2027-01-07", () => {
     expect run_command("zoo --from 2027-01-06 --to 2027-01-07") == CommandResult { stdout: sheets }
   })
+}
+
+// Expects these rows on the sheets from a day in January 2027, whose 4th is a Monday.
+fn expect_rows(diet: Str, first: Int, rows: [Str]) {
+  var sheets = List<Text>()
+  for offset, body in rows {
+    day = first + offset
+    title = "Kitchen sheet for {weekday_names[(day + 3) % 7]} 2027-01-{day.zero_pad(2)}"
+    sheets.push("{title}\n{"=".repeat(title.size)}\n{body}\n")
+  }
+
+  last = first + rows.size - 1
+  with_file(diet, () => {
+    expect run_command("zoo --from 2027-01-{first.zero_pad(2)} --to 2027-01-{last.zero_pad(2)}")
+      == CommandResult { stdout: sheets.join("\n") }
+  })
+}
+
+test "a change replaces only what it names" with scenarios {
+  diet = """
+    animal Pip the otter
+      from 2027-01-15 feed [eel, [crab, mussels]]
+      start 2027-01-04
+      feed [[herring, smelt, trout], clams]
+      on Sunday feed [ice block, shrimp]
+      from 2027-01-11 fast on Tuesday, Friday
+    """
+  expect_rows(diet, 8, [
+    "[ ]  Pip the otter  trout",
+    "[ ]  Pip the otter  clams",
+    "[ ]  Pip the otter  ice block  (Sunday exception)",
+    "[ ]  Pip the otter  herring",
+    "  Pip the otter  FAST: serve nothing",
+    "[ ]  Pip the otter  clams",
+    "[ ]  Pip the otter  smelt",
+    "  Pip the otter  FAST: serve nothing",
+    "[ ]  Pip the otter  eel",
+    "[ ]  Pip the otter  shrimp  (Sunday exception)",
+    "[ ]  Pip the otter  crab",
+  ])
+}
+
+test "an exception that keeps some of its weekdays carries on" with scenarios {
+  diet = """
+    animal Asha the lion
+      start 2027-01-04
+      feed [beef, horse, goat]
+      on Fri to Sun feed [rabbit, quail, shank, rat]
+      fast on Monday
+      from 2027-01-18 usual on Sat
+      from 2027-01-11 on Saturday feed [ribs, liver]
+      from 2027-01-11 usual on Monday
+    """
+  expect_rows(diet, 14, [
+    "[ ]  Asha the lion  beef",
+    "[ ]  Asha the lion  rat  (Friday exception)",
+    "[ ]  Asha the lion  ribs  (Saturday exception)",
+    "[ ]  Asha the lion  rabbit  (Sunday exception)",
+    "[ ]  Asha the lion  horse",
+    "[ ]  Asha the lion  goat",
+    "[ ]  Asha the lion  beef",
+    "[ ]  Asha the lion  horse",
+    "[ ]  Asha the lion  quail  (Friday exception)",
+    "[ ]  Asha the lion  goat",
+    "[ ]  Asha the lion  shank  (Sunday exception)",
+  ])
+}
+
+test "a change that clashes or precedes the start prints no sheet" with scenarios {
+  expect_rejected_at(
+    6,
+    "feed hay\nfrom 2027-02-01 fast on Mon to Wed\nfrom 2027-02-02 on Tuesday feed figs\n"
+      + "from 2027-02-01 usual on Tuesday",
+    "conflicts with line 4",
+  )
+  expect_rejected_at(4, "feed hay\nfrom 2027-01-03 feed bran", "conflicts with line 2")
 }

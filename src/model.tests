@@ -7,19 +7,31 @@ pub type Shape = meal | rotation(Shape, Shapes)
 pub type Shapes = List<Shape> where it.size <= 3
 
 pub type Offset = Int where 0 <= it <= 40
+pub type LastOffset = Int where 0 <= it <= 120
 pub type Length = Int where 0 <= it <= 4
 pub type WeekdayIndex = Int where 0 <= it <= 6
 pub type Choice = usual | first_exception | second_exception | fast
 
 pub data Plan {
   start: Offset,
-  end: Offset?,  // This is from the diet's start.
+  end: LastOffset?,  // This is from the diet's start.
   usual: Shape,
   first_exception: Shape,
   second_exception: Shape,
   choices: List<(WeekdayIndex, Choice)>,  // The last choice for a weekday counts.
   fasts: Fasts,
+  changes: Changes,
+  is_upside_down: Bool,  // Whether the lines are written last to first.
 }
+
+// A change's days are a weekday, and that many after it.
+pub type Change =
+  | feed(Shape)
+  | exception(WeekdayIndex, Length, Shape)
+  | fast(WeekdayIndex, Length)
+  | usual(WeekdayIndex, Length)
+
+pub type Changes = List<(Offset, Change)> where it.size <= 10
 
 pub type Fasts = List<(Offset, Length)> where it.size <= 4  // Each offset is from the diet's start.
 
@@ -69,36 +81,110 @@ fn Plan.weekdays_for(self, choice: Choice) -> Text {
   names.join(", ")
 }
 
+const usual_menu = 7  // This is numbered after the weekdays, since a change can name either.
+
+fn Change.named(self) -> List<Int> {
+  match self {
+    :feed(_) => [usual_menu]
+    :exception(first, more, _) | :fast(first, more) | :usual(first, more) =>
+      List.filled_by(more + 1, step => (first + step) % 7)
+  }
+}
+
+// Leaves out each change that would be rejected.
+fn Plan.kept_changes(self) -> List<(Offset, Change)> {
+  var kept = List<(Offset, Change)>(), named = List<(Int, Int)>()
+  for (offset, change) in @changes {
+    if change.named().any(subject => named.has((offset, subject))) { continue }
+    for subject in change.named() { named.push((offset, subject)) }
+    kept.push((offset, change))
+  }
+
+  kept
+}
+
+fn Change.written(self, name: Str) -> Text {
+  days = @named().filter_map(subject => weekday_names.get(subject).map(day => "{day}")).join(", ")
+  match self {
+    :feed(shape) => "feed {bookmarked(shape, name).written()}"
+    :exception(_, _, shape) => "on {days} feed {bookmarked(shape, name).written()}"
+    :fast(_, _) => "fast on {days}"
+    :usual(_, _) => "usual on {days}"
+  }
+}
+
 // Returns a diet file for an animal called Pip.
 pub fn Plan.file(self) -> Text {
-  var text = "animal Pip\nstart {date_at(@start)}\nfeed {bookmarked(@usual, "usual").written()}\n"
+  var lines: List<Text> = [
+    "start {date_at(@start)}",
+    "feed {bookmarked(@usual, "usual").written()}",
+  ]
   first = @weekdays_for(:first_exception)
   second = @weekdays_for(:second_exception)
   fasting = @weekdays_for(:fast)
   if first != "" {
-    text += "on {first} feed {bookmarked(@first_exception, "first").written()}\n"
+    lines.push("on {first} feed {bookmarked(@first_exception, "first").written()}")
   }
 
-  if fasting != "" { text += "fast on {fasting}\n" }
+  if fasting != "" { lines.push("fast on {fasting}") }
   if second != "" {
-    text += "on {second} feed {bookmarked(@second_exception, "second").written()}\n"
+    lines.push("on {second} feed {bookmarked(@second_exception, "second").written()}")
   }
 
-  if @end is some(end) { text += "end {date_at(@start + end)}\n" }
+  if @end is some(end) { lines.push("end {date_at(@start + end)}") }
   for (offset, length) in @fasts {
-    text += "fast on {date_at(@start + offset)} to {date_at(@start + offset + length)}\n"
+    lines.push("fast on {date_at(@start + offset)} to {date_at(@start + offset + length)}")
   }
 
-  text
+  for index, (offset, change) in @kept_changes() {
+    lines.push("from {date_at(@start + offset)} {change.written("change{index}")}")
+  }
+
+  if @is_upside_down { lines.reverse() }
+  "animal Pip\n{lines.join("\n")}\n"
+}
+
+// What's pinned up for each weekday. An exception is a position in the kitchen's list of them.
+type Card = usual | fast | exception(Int)
+type Kitchen { usual: Bookmarked, exceptions: List<Bookmarked>, cards: List<Card> }
+
+fn Kitchen.apply(edit self, change: Change, name: Str) {
+  card: Card = match change {
+    :feed(shape) => {
+      @usual = bookmarked(shape, name)
+      return
+    }
+    :exception(_, _, shape) => {
+      @exceptions.push(bookmarked(shape, name))
+      :exception(@exceptions.size - 1)
+    }
+    :fast(_, _) => :fast
+    :usual(_, _) => :usual
+  }
+
+  for weekday in change.named() { @cards[weekday] = card }
 }
 
 // Returns the sheet for each offset from 0 to `last`.
 pub fn Plan.sheets(self, last: Int) -> List<Text> {
-  var usual = bookmarked(@usual, "usual")
-  var first = bookmarked(@first_exception, "first")
-  var second = bookmarked(@second_exception, "second")
+  var kitchen = Kitchen {
+    usual: bookmarked(@usual, "usual"),
+    exceptions: [bookmarked(@first_exception, "first"), bookmarked(@second_exception, "second")],
+    cards: List.filled_by(7, weekday => match @choice_on(weekday) {
+      :usual => Card.usual
+      :fast => Card.fast
+      :first_exception => Card.exception(0)
+      :second_exception => Card.exception(1)
+    }),
+  }
+
+  changes = @kept_changes()
   var sheets = List<Text>()
   for offset in 0..=last {
+    for index, (from, change) in changes {
+      if @start + from == offset { kitchen.apply(change, "change{index}") }
+    }
+
     weekday = date_at(offset).weekday() - 1
     name = weekday_names[weekday]
     is_fast = @fasts.any(fast => fast.0 <= offset - @start <= fast.0 + fast.1)
@@ -107,11 +193,10 @@ pub fn Plan.sheets(self, last: Int) -> List<Text> {
     } else if @end is some(end) and offset > @start + end {
       "  Pip  (diet ended {date_at(@start + end)})"
     } else {
-      match if is_fast { Choice.fast } else { @choice_on(weekday) } {
+      match if is_fast { Card.fast } else { kitchen.cards[weekday] } {
         :fast => "  Pip  FAST: serve nothing"
-        :first_exception => "[ ]  Pip  {first.serve()}  ({name} exception)"
-        :second_exception => "[ ]  Pip  {second.serve()}  ({name} exception)"
-        :usual => "[ ]  Pip  {usual.serve()}"
+        :exception(at) => "[ ]  Pip  {kitchen.exceptions[at].serve()}  ({name} exception)"
+        :usual => "[ ]  Pip  {kitchen.usual.serve()}"
       }
     }
 
