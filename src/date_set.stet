@@ -34,15 +34,40 @@ pub fn DateSet.of(ranges: [DateRange]) -> DateSet {
   DateSet { ranges: merged }
 }
 
+pub fn DateSet.union_of(sets: [DateSet]) -> DateSet {
+  claim every day: Int {
+    includes(result.ranges, day) == any set in sets { includes(set.ranges, day) }
+  }
+
+  var ranges = List<DateRange>()
+  for set in sets { ranges.extend(set.ranges) }
+  DateSet.of(ranges)
+}
+
 // Returns how many of the ranges are over before `day`.
 fn DateSet.ranges_before(self, day: Int) -> Size {
   @ranges.partition_point(range => range.last < day)
 }
 
+fn DateSet.has_any(self, days: DateRange) -> Bool {
+  @ranges.get(@ranges_before(days.first)) is some(next) and next.first <= days.last
+}
+
 pub fn DateSet.has(self, day: DayNumber) -> Bool {
   claim result == includes(@ranges, day)
 
-  @ranges.get(@ranges_before(day)) is some(next) and next.first <= day
+  @has_any(DateRange { first: day, last: day })
+}
+
+pub spec fn share_a_date(first: DateSet, second: DateSet) -> Bool {
+  any day: Int { includes(first.ranges, day) and includes(second.ranges, day) }
+}
+
+// This is quickest when `other` is the smaller set.
+pub fn DateSet.overlaps(self, other: DateSet) -> Bool {
+  claim result == share_a_date(self, other)
+
+  other.ranges.any(range => @has_any(range))
 }
 
 // Goes through the days in `start..end` one at a time.
