@@ -1,8 +1,12 @@
 // One animal's diet, and what it's served on each date.
 import time { Date, DayNumber }
-import ./date_set { DateSet, includes }
-import ./menu { meal_in_turn }
+import ./date_set { DateSet, includes, share_a_date }
+import ./menu { Menu, meal_in_turn }
 import ./schedule { Schedule, StandingRule, decides, is_in_force }
+import ./weekday { Weekdays }
+
+// A line of special meals, which has one rotation for all its dates.
+pub data Special { dates: DateSet, menu: Menu }
 
 pub type Diet {
   pub readonly name: Text,
@@ -10,9 +14,26 @@ pub type Diet {
   pub readonly end: Date?,  // The last day, if there is one.
   pub readonly schedule: Schedule,
   pub readonly fasts: DateSet,
+  pub readonly specials: List<Special>,
+  overridden: DateSet,
+}
+  claim are_valid_specials(@specials, @start)
+  // The standing rules lose just the dates of fasts and special meals.
+  claim every day: Int {
+    includes(@overridden.ranges, day)
+      == (includes(@fasts.ranges, day)
+        or any special in @specials { includes(special.dates.ranges, day) })
+  }
+
+// No date has two special meals, and none is before the start.
+pub spec fn are_valid_specials(specials: [Special], start: Date) -> Bool {
+  every later, special in specials {
+    (every range in special.dates.ranges { range.first >= start.day_number() })
+      and every earlier in 0..later { not share_a_date(specials[earlier].dates, special.dates) }
+  }
 }
 
-pub type Serving = not_started | ended(Date) | fast | exception(Str) | usual(Str)
+pub type Serving = not_started | ended(Date) | fast | special(Str) | exception(Str) | usual(Str)
 
 pub spec fn Diet.is_running(self, day: Int) -> Bool {
   @start.day_number() <= day and not (@end is some(last) and last.day_number() < day)
@@ -20,9 +41,21 @@ pub spec fn Diet.is_running(self, day: Int) -> Bool {
 
 pub spec fn Diet.has_dated_fast(self, day: Int) -> Bool { includes(@fasts.ranges, day) }
 
+pub spec fn Diet.has_special(self, day: Int) -> Bool {
+  any special in @specials { includes(special.dates.ranges, day) }
+}
+
+// Whether the precedence gives this day to a line of special meals.
+pub spec fn Diet.serves(self, special: Special, day: Int) -> Bool {
+  @is_running(day) and not @has_dated_fast(day) and includes(special.dates.ranges, day)
+}
+
 // Whether the precedence gives this day to a standing rule.
 pub spec fn Diet.follows(self, rule: StandingRule, day: Int) -> Bool {
-  @is_running(day) and not @has_dated_fast(day) and decides(@schedule.rules, rule, day)
+  @is_running(day)
+    and not @has_dated_fast(day)
+    and not @has_special(day)
+    and decides(@schedule.rules, rule, day)
 }
 
 spec fn Diet.is_fasting_day(self, day: Int) -> Bool {
@@ -40,17 +73,30 @@ spec fn Diet.times_served(self, rule: StandingRule, day: Int) -> Int {
   @times_served(rule, day - 1) + if @follows(rule, day - 1) { 1 } else { 0 }
 }
 
+spec fn Diet.times_special_served(self, special: Special, day: Int) -> Int {
+  decreases max(day - @start.day_number(), 0)
+  claim 0 <= result <= max(day - @start.day_number(), 0)
+
+  if day <= @start.day_number() { return 0 }
+  @times_special_served(special, day - 1) + if @serves(special, day - 1) { 1 } else { 0 }
+}
+
 pub fn Diet.new(
   take name: Text,
   start: Date,
   end: Date?,
   take schedule: Schedule,
   take fasts: DateSet,
+  take specials: List<Special>,
 ) -> Diet {
+  proved require are_valid_specials(specials, start)
   claim result.name == old name and result.start == start and result.end == end
   claim result.schedule == old schedule and result.fasts == old fasts
+  claim result.specials == old specials
 
-  Diet { name, start, end, schedule, fasts }
+  var ranges = copy fasts.ranges
+  for special in specials { ranges.extend(special.dates.ranges) }
+  Diet { name, start, end, schedule, fasts, specials, overridden: DateSet.of(ranges) }
 }
 
 // This depends on nothing but the diet and the date, so the printed range can't change it.
@@ -60,12 +106,24 @@ pub fn Diet.serving_on(self, date: Date) -> Serving {
 
   // Nothing is served on a fasting day, and no animal goes hungry on any other.
   claim if @is_fasting_day(today) { result is :fast | :not_started | :ended(_) }
-  claim if is_running and not @is_fasting_day(today) { result is :exception(_) | :usual(_) }
+  claim if is_running and not @is_fasting_day(today) {
+    result is :special(_) | :exception(_) | :usual(_)
+  }
+
   claim (result is :not_started) == (date < @start)
   claim (result is :ended(_)) == (date >= @start and not is_running)
   claim if result is :ended(last) { @end == last }
 
-  // The meal is from the rule that the precedence picks, and goes on from where it was last served.
+  // A special meal gives way only to a dated fast, and goes on from where its line was last served.
+  claim (result is :special(_)) == any special in @specials { @serves(special, today) }
+  claim every special in @specials {
+    if @serves(special, today) {
+      result is :special(meal)
+        and meal == meal_in_turn(special.menu, @times_special_served(special, today))
+    }
+  }
+
+  // Any other meal is from the rule in force, and goes on from where that was last served.
   claim if result is :exception(_) | :usual(_) {
     any rule in @schedule.rules { @follows(rule, today) }
   }
@@ -94,6 +152,10 @@ pub fn Diet.serving_on(self, date: Date) -> Serving {
   if day < @start.day_number() { return :not_started }
   if @end is some(last) and date > last { return :ended(last) }
   if @fasts.has(day) { return :fast }
+  if @specials.first_where(each => each.dates.has(day)) is some(special) {
+    return :special(special.menu.meal_after(@special_servings_before(day, special)))
+  }
+
   rule = @schedule.rule_on(day)
   match rule.effect {
     :feed(menu) => :usual(menu.meal_after(@servings_before(day, rule)))
@@ -107,5 +169,18 @@ fn Diet.servings_before(self, day: DayNumber, rule: StandingRule) -> Size {
   proved require @follows(rule, day)
   claim result == @times_served(rule, day)
 
-  @schedule.count_days(rule, @fasts, @start.day_number(), day)
+  @schedule.count_days(rule, @overridden, @start.day_number(), day)
+}
+
+fn Diet.special_servings_before(self, day: DayNumber, special: Special) -> Size {
+  proved require @specials.has(special) and @is_running(day)
+  claim result == @times_special_served(special, day)
+
+  var servings = 0
+  for range in special.dates.ranges {
+    if range.first >= day { break }
+    servings += @fasts.count_outside(Weekdays.all(), range.first, min(range.last + 1, day))
+  }
+
+  servings
 }

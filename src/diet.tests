@@ -8,7 +8,7 @@ fn january(day: Int) -> Date { Date.of(2027, 1, day) else panic("that's not in J
 
 fn plain_diet(start: Date, take usual: Menu) -> Diet {
   rules = Schedule.of([StandingRule { from: undated, effect: :feed(usual) }])
-  Diet.new("Pip", start, none, rules, DateSet.of([]))
+  Diet.new("Pip", start, none, rules, DateSet.of([]), [])
 }
 
 fn otter() -> Diet {
@@ -23,6 +23,7 @@ fn Diet.served(self, first: Int, last: Int) -> Text {
       :not_started => "."
       :ended(_) => "x"
       :fast => "-"
+      :special(meal) => "{meal}*"
       :exception(meal) => "{meal}!"
       :usual(meal) => "{meal}"
     })
@@ -62,7 +63,9 @@ fn fast(first: Int, last: Int) -> DateRange {
   DateRange { first: january(first).day_number(), last: january(last).day_number() }
 }
 
-fn Diet.add_fast(edit self, range: DateRange) { @fasts = DateSet.of(@fasts.ranges + [range]) }
+fn Diet.add_fast(edit self, range: DateRange) {
+  self = Diet.new(@name, @start, @end, @schedule, DateSet.of(@fasts.ranges + [range]), @specials)
+}
 
 test "a fast on dates doesn't make the otter skip a fish" {
   var pip = otter()
@@ -118,4 +121,15 @@ test "a change on the calendar's first day replaces an undated rule" {
   var ancient = plain_diet(first, :meal("old"))
   ancient.add_rule(:feed(:meal("new")), first)
   expect ancient.serving_on(first) == :usual("new")
+}
+
+test "special meals can span the whole calendar" {
+  first = Date { year: 0, month: 1, day: 1 }
+  last = Date { year: 9999, month: 12, day: 31 }
+  dates = DateSet.of([DateRange { first: first.day_number(), last: last.day_number() }])
+  special = Special { dates, menu: :rotation([:meal("a"), :meal("b")]) }
+  var ancient = Diet.new("Tortoise", first, last, otter().schedule, DateSet.of([]), [special])
+  expect ancient.serving_on(last) == :special("a")
+  ancient.add_fast(fast(4, 4))
+  expect ancient.serving_on(last) == :special("b")
 }

@@ -1,7 +1,7 @@
 // Turns a diet file into diets, or into the list of its mistakes.
 import time { Date }
 import ./date_set { DateRange, DateSet, includes }
-import ./diet { Diet }
+import ./diet { Diet, Special, are_valid_specials }
 import ./mistakes { Mistake, Topic, find_mistakes }
 import ./schedule { Schedule, StandingRule, settle_every_day, undated }
 import ./source { Problem }
@@ -25,6 +25,10 @@ pub spec fn standing_rule_in(rule: Rule) -> StandingRule? {
   }
 }
 
+pub spec fn special_in(rule: Rule) -> Special? {
+  if rule is :special(special) { special } else { none }
+}
+
 pub spec fn has_fast_dated(statements: [Statement], day: Int) -> Bool {
   any statement in statements { statement.rule is :fast(days) and includes(days.dates, day) }
 }
@@ -42,6 +46,7 @@ pub spec fn is_diet_of(built: Diet, section: Section) -> Bool {
       built.schedule.rules,
       statements.filter_map(each => standing_rule_in(each.rule)),
     )
+    and built.specials == statements.filter_map(each => special_in(each.rule))
     and every day: Int { built.has_dated_fast(day) == has_fast_dated(statements, day) }
 }
 
@@ -82,6 +87,7 @@ pub fn read_diets(bytes: [u8]) -> List<Diet> {
 fn explain(mistake: Mistake) -> Problem {
   claim result.line == mistake.line
   claim if mistake.fault is :settled_twice(_, other)
+      | :shared_date(other)
       | :before_start(_, other)
       | :second_diet(other) {
     result.message.starts_with("conflicts with line {other}: {mistake.animal} ")
@@ -92,6 +98,7 @@ fn explain(mistake: Mistake) -> Problem {
     :no_start => "{animal} has no `start` line"
     :no_feed => "{animal} has no `feed` line"
     :settled_twice(topic, other) => conflict(other, "{animal} has two {lines_about(topic)}")
+    :shared_date(other) => conflict(other, "{animal} has two special meals on one date")
     :before_start(dated, other) =>
       conflict(other, "{animal} has {dated.noun} before the diet starts")
     :second_diet(other) => conflict(other, "{animal} has two diets")
@@ -126,6 +133,7 @@ fn build_diet(section: Section) -> Diet {
     last_day(section.statements),
     Schedule.of(standing_rules(section)),
     DateSet.of(dated_fasts(section.statements)),
+    special_meals(section.statements),
   )
 }
 
@@ -142,7 +150,7 @@ fn standing_rules(section: Section) -> List<StandingRule> {
   var rules = List<StandingRule>()
   for statement in section.statements {
     match statement.rule {
-      :start(_) | :end(_) => {}
+      :start(_) | :end(_) | :special(_) => {}
       :change(date, effect) => rules.push(StandingRule { from: date.day_number(), effect })
       :feed(menu) => rules.push(StandingRule { from: undated, effect: :feed(menu) })
       :exception(weekdays, menu) =>
@@ -165,4 +173,15 @@ fn dated_fasts(statements: [Statement]) -> List<DateRange> {
   }
 
   fasts
+}
+
+fn special_meals(statements: [Statement]) -> List<Special> {
+  claim result == statements.filter_map(each => special_in(each.rule))
+
+  var specials = List<Special>()
+  for statement in statements {
+    if statement.rule is :special(special) { specials.push(special) }
+  }
+
+  specials
 }

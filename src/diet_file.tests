@@ -173,3 +173,25 @@ test "a change may be dated on the start, but not before it, and isn't a `feed` 
   expect problems_in("animal Bo\nstart 2027-01-04\nfrom 2027-01-04 {change}")
     == ["1: Bo has no `feed` line"]
 }
+
+test "a line of special meals is reported once, against the first that it shares a date with" {
+  specials = """
+    on 2027-03-01 feed a
+    on 2027-02-01 to 2027-02-07, 2027-02-03 feed a
+    on 2027-02-08 feed a
+    on 2027-01-20 to 2027-03-01 feed a
+    on 2027-01-20 feed a
+    fast on 2027-01-20
+    end 2027-01-10
+    """
+  expect problems_in("{pip}{specials}") == [
+    "7: conflicts with line 4: Pip has two special meals on one date",
+    "8: conflicts with line 7: Pip has two special meals on one date",
+  ]
+}
+
+test "a line of special meals before the start is reported once" {
+  expect problems_in("{pip}on 2027-01-04 feed a").is_empty()
+  expect problems_in("{pip}on 2027-02-01, 2026-01-12, 2027-01-03 to 2027-01-05 feed a")
+    == ["4: conflicts with line 2: Pip has a special meal before the diet starts"]
+}

@@ -311,3 +311,62 @@ test "a change that clashes or precedes the start prints no sheet" with scenario
   )
   expect_rejected_at(4, "feed hay\nfrom 2027-01-03 feed bran", "conflicts with line 2")
 }
+
+test "a special meal beats a weekday's rule, but not a dated fast" with scenarios {
+  diet = """
+    animal Bo the bear
+      start 2027-01-04
+      feed [apples, carrots, salmon]
+      on Wednesday feed [honey, nuts]
+      fast on Thursday
+      on 2027-01-11, 2027-01-06 to 2027-01-09, 2027-01-07 feed [mince, [porridge, soft fish]]
+      fast on 2027-01-08
+    """
+  expect_rows(diet, 5, [
+    "[ ]  Bo the bear  carrots",
+    "[ ]  Bo the bear  mince  (special meal)",
+    "[ ]  Bo the bear  porridge  (special meal)",
+    "  Bo the bear  FAST: serve nothing",
+    "[ ]  Bo the bear  mince  (special meal)",
+    "[ ]  Bo the bear  salmon",
+    "[ ]  Bo the bear  soft fish  (special meal)",
+    "[ ]  Bo the bear  apples",
+    "[ ]  Bo the bear  honey  (Wednesday exception)",
+    "  Bo the bear  FAST: serve nothing",
+  ])
+}
+
+test "nothing takes effect after the end, and a change restarts a menu that reads the same"
+    with scenarios {
+  diet = """
+    animal Kit the fox
+      end 2027-01-07
+      start 2027-01-04
+      feed [end cuts, from the freezer, usual mix]
+      fast on 2027-01-08
+      on 2027-01-09 feed egg
+
+    animal Tam the tapir
+      start 2027-01-04
+      feed hay
+      FROM 2027-01-04 feed [bran, figs]
+      from 2027-01-07 feed [bran, figs]
+    """
+  expect_rows(diet, 4, [
+    "[ ]  Kit the fox    end cuts\n[ ]  Tam the tapir  bran",
+    "[ ]  Kit the fox    from the freezer\n[ ]  Tam the tapir  figs",
+    "[ ]  Kit the fox    usual mix\n[ ]  Tam the tapir  bran",
+    "[ ]  Kit the fox    end cuts\n[ ]  Tam the tapir  bran",
+    "     Kit the fox    (diet ended 2027-01-07)\n[ ]  Tam the tapir  figs",
+    "     Kit the fox    (diet ended 2027-01-07)\n[ ]  Tam the tapir  bran",
+  ])
+}
+
+test "special meals that share a date print no sheet" with scenarios {
+  expect_rejected_at(
+    6,
+    "feed hay\non 2027-02-01 to 2027-02-07 feed mash\non 2027-02-08 feed figs\n"
+      + "on 2027-01-20, 2027-02-07 feed cake",
+    "conflicts with line 4",
+  )
+}

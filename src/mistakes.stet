@@ -1,12 +1,15 @@
 // Finds the statements that conflict or are missing, in a file whose syntax is right.
 import time { Date }
 import unicode
+import ./date_set { DateSet }
+import ./overlaps { first_overlaps }
 import ./schedule { Since, Subject, undated }
 import ./syntax { Rule, Section, Statement }
 import ./validity {
   has_no_second_diet, is_same_animal, is_second_diet, lists_second_diets, is_valid_file, feed_line,
   has_line_about, is_about, has_no_early_date, has_no_repeat, is_mistake_in, is_valid_section,
-  lists_early_dates, lists_missing_lines, lists_mistakes_in, lists_repeats,
+  lists_early_dates, lists_missing_lines, lists_mistakes_in, lists_repeats, has_no_overlap,
+  lists_overlaps,
 }
 import ./weekday { Weekday, Weekdays }
 
@@ -16,6 +19,7 @@ pub type Topic = start | end | standing(from: Since, subject: Subject)
 // The lines whose dates mustn't be before the start.
 pub table Dated | noun: Str {
   fast          | "a fast"
+  special       | "a special meal"
   change        | "a change"
   end           | "an end"
 }
@@ -26,6 +30,7 @@ pub type Fault =
   | no_start
   | no_feed
   | settled_twice(topic: Topic, first_line: Int)
+  | shared_date(first_line: Int)
   | before_start(dated: Dated, start_line: Int)
   | second_diet(first_line: Int)
 
@@ -85,7 +90,7 @@ fn mistakes_in(section: Section) -> List<Mistake> {
   claim every mistake in result { is_mistake_in(section, mistake) }
   claim lists_mistakes_in(result, section)
 
-  missing_lines(section) + repeats(section) + early_dates(section)
+  missing_lines(section) + repeats(section) + shared_dates(section) + early_dates(section)
 }
 
 fn missing_lines(section: Section) -> List<Mistake> {
@@ -115,6 +120,7 @@ fn topics_of(rule: Rule) -> List<Topic> {
     :feed(_) => [:standing(undated, :usual_menu)]
     :exception(weekdays, _) => weekday_topics(undated, weekdays)
     :fast(days) => weekday_topics(undated, days.weekdays)
+    :special(_) => []
     :change(from, :feed(_)) => [:standing(from.day_number(), :usual_menu)]
     :change(from, effect) => weekday_topics(from.day_number(), effect.weekdays())
   }
@@ -149,10 +155,31 @@ fn repeats(section: Section) -> List<Mistake> {
   mistakes
 }
 
+fn special_dates(rule: Rule) -> DateSet {
+  if rule is :special(special) { special.dates } else { DateSet.of([]) }
+}
+
+// Sets each line of special meals against the first one that it shares a date with.
+fn shared_dates(section: Section) -> List<Mistake> {
+  claim result.is_empty() == has_no_overlap(section)
+  claim every mistake in result { is_mistake_in(section, mistake) }
+  claim lists_overlaps(result, section)
+
+  statements = section.statements
+  first_overlaps(statements.map(statement => special_dates(statement.rule)))
+    .map(overlap => Mistake {
+      line: statements[overlap.later].line,
+      animal: section.name,
+      fault: :shared_date(statements[overlap.earlier].line),
+    })
+}
+
 // Returns what kind of line this is, if it has a date before `start`.
 fn dated_before(rule: Rule, start: Date) -> Dated? {
   match rule {
     :fast(days) if days.dates.any(range => range.first < start.day_number()) => :fast
+    :special(special) if special.dates.ranges.any(range => range.first < start.day_number()) =>
+      :special
     :change(from, _) if from < start => :change
     :end(last) if last < start => :end
     else => none

@@ -1,6 +1,7 @@
 // The page that the kitchen works from.
 import time { Date }
 import unicode
+import ./date_set { includes }
 import ./diet { Diet }
 import ./diet_file { has_fast_dated, is_diet_of, standing_rule_in }
 import ./schedule { Subject, names }
@@ -28,6 +29,7 @@ fn row(animal: Diet, date: Date) -> List<Text> {
     :not_started => result[0] == "" and result[2] == "(diet starts {animal.start})"
     :ended(last) => result[0] == "" and result[2] == "(diet ended {last})"
     :fast => result[0] == "" and result[2] == "FAST: serve nothing"
+    :special(meal) => result[0] == "[ ]" and result[2] == "{meal}  (special meal)"
     :exception(meal) =>
       result[0] == "[ ]" and result[2] == "{meal}  ({calendar_weekday(date).title} exception)"
     :usual(meal) => result[0] == "[ ]" and result[2] == meal
@@ -37,6 +39,7 @@ fn row(animal: Diet, date: Date) -> List<Text> {
     :not_started => ["", animal.name, "(diet starts {animal.start})"]
     :ended(last) => ["", animal.name, "(diet ended {last})"]
     :fast => ["", animal.name, "FAST: serve nothing"]
+    :special(meal) => ["[ ]", animal.name, "{meal}  (special meal)"]
     :exception(meal) => ["[ ]", animal.name, "{meal}  ({weekday_title(date)} exception)"]
     :usual(meal) => ["[ ]", animal.name, meal]
   }
@@ -66,7 +69,12 @@ spec fn has_weekly_fast(section: Section, date: Date) -> Bool {
 }
 
 spec fn asks_for_fast(section: Section, date: Date) -> Bool {
-  has_fast_dated(section.statements, date.day_number()) or has_weekly_fast(section, date)
+  has_special = any statement in section.statements {
+    statement.rule is :special(special) and includes(special.dates.ranges, date.day_number())
+  }
+
+  has_fast_dated(section.statements, date.day_number())
+    or (has_weekly_fast(section, date) and not has_special)
 }
 
 // From the keeper's lines to the kitchen's row: an animal is never fed on a day that its lines make

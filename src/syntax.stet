@@ -1,7 +1,8 @@
 // Reads a diet file into statements. Whether they make sense together is for the diet_file module.
 import time { Date }
 import unicode
-import ./date_set { DateRange }
+import ./date_set { DateRange, DateSet }
+import ./diet { Special }
 import ./menu { Menu }
 import ./parse_menu { read_menu }
 import ./schedule { Effect }
@@ -29,6 +30,7 @@ pub type Rule =
   | feed(Menu)
   | exception(Weekdays, Menu)
   | fast(Days)
+  | special(Special)
   | change(Date, Effect)
 
 pub data Days { weekdays: Weekdays = Weekdays.empty(), dates: List<DateRange> = [] }
@@ -89,12 +91,7 @@ fn read_statement(edit input: Source, edit sections: List<Section>) {
     some(:start) => :start(read_date(edit input))
     some(:end) => :end(read_date(edit input))
     some(:feed) => :feed(read_feed(edit input))
-    some(:on) => {
-      days = read_days(edit input)
-      if not days.dates.is_empty() { fail input.problem("only a fast can be on a date") }
-      expect_keyword(edit input, "feed", "on Sunday feed ice block")
-      :exception(days.weekdays, read_feed(edit input))
-    }
+    some(:on) => read_replacement(edit input)
     some(:fast) => {
       expect_keyword(edit input, "on", "fast on Monday")
       :fast(read_days(edit input))
@@ -108,6 +105,22 @@ fn read_statement(edit input: Source, edit sections: List<Section>) {
   edit section = sections.last()
     else fail Problem { line, message: "expected an `animal` line before this" }
   section.statements.push(Statement { line, rule })
+}
+
+// Reads what follows `on`: an exception for weekdays, or a special meal for dates.
+fn read_replacement(edit input: Source) -> Rule {
+  days = read_days(edit input)
+  if days.dates.is_empty() {
+    expect_keyword(edit input, "feed", "on Sunday feed ice block")
+    return :exception(days.weekdays, read_feed(edit input))
+  }
+
+  if not days.weekdays.is_empty() {
+    fail input.problem("put dates and weekdays on separate `on` lines")
+  }
+
+  expect_keyword(edit input, "feed", "on 2027-01-20 feed mince")
+  :special(Special { dates: DateSet.of(days.dates), menu: read_feed(edit input) })
 }
 
 // Reads what follows `from DATE`.

@@ -90,7 +90,10 @@ test "misused dates are rejected" {
     == "2: 2027-01-03 to 2027-01-02 ends before it begins"
   expect problem_in("animal Pip\nfast on 2027-01-03 to Friday")
     == "2: expected a real date, such as 2027-01-31"
-  expect problem_in("animal Pip\non 2027-01-03 feed cake") == "2: only a fast can be on a date"
+  expect problem_in("animal Pip\non {each("Mon, 2027-01-03", "2027-01-03, Mon")} feed cake")
+    == "2: put dates and weekdays on separate `on` lines"
+  expect problem_in("animal Pip\non 2027-01-03 cake")
+    == "2: expected `feed`, as in `on 2027-01-20 feed mince`"
 }
 
 test "a malformed change is rejected" {

@@ -1,7 +1,8 @@
 // Writes statements in the ways that README.md allows, and expects the parser to give them back.
 // The proofs begin at what the parser returns, so they can't see a statement that it gets wrong.
 import time { Date }
-import ./date_set { DateRange }
+import ./date_set { DateRange, DateSet }
+import ./diet { Special }
 import ./menu { Menu }
 import ./model { Length, Offset, Shape, date_at }
 import ./schedule { Effect }
@@ -15,12 +16,14 @@ type Line =
   | feed(Shape)
   | exception(Span, Spans, Shape)
   | fast(Day, MoreDays)
+  | special(Offset, Length, MoreDates, Shape)
   | change(Offset, Change)
 
 type Change = feed(Shape) | exception(Span, Spans, Shape) | fast(Span, Spans) | usual(Span, Spans)
 type Span = one(Weekday) | range(Weekday, Weekday)
 type Spans = List<Span> where it.size <= 2
 type Day = weekly(Span) | dated(Offset, Length)
+type MoreDates = List<(Offset, Length)> where it.size <= 3
 type MoreDays = List<Day> where it.size <= 3
 
 table Gap  | text: Str {
@@ -154,6 +157,12 @@ fn Writer.rule(edit self, line: Line) -> Rule? {
     :fast(first, rest) => {
       @word("fast on")
       :fast(@days([first] + rest))
+    }
+    :special(offset, length, rest, shape) => {
+      @word("on")
+      days = @days(([(offset, length)] + rest).map(each => Day.dated(each.0, each.1)))
+      @word("feed")
+      :special(Special { dates: DateSet.of(days.dates), menu: @menu(shape) })
     }
     :change(offset, change) => {
       @word("from")

@@ -1,4 +1,5 @@
 // What makes a diet file valid, for claims to use. None of this runs.
+import ./date_set { share_a_date }
 import ./mistakes { Mistake, Topic, animal_key }
 import ./schedule { names, undated }
 import ./syntax { Rule, Section }
@@ -11,7 +12,7 @@ pub spec fn is_about(rule: Rule, topic: Topic) -> Bool {
     :start => rule is :start(_)
     :end => rule is :end(_)
     :standing(from, subject) => match rule {
-      :start(_) | :end(_) => false
+      :start(_) | :end(_) | :special(_) => false
       :feed(_) => from == undated and subject is :usual_menu
       :exception(weekdays, _) =>
         from == undated and subject is :weekday(weekday) and weekdays.has(weekday)
@@ -32,10 +33,19 @@ pub spec fn is_repeat(section: Section, topic: Topic, earlier: Int, later: Int) 
     and is_about(section.statements[later].rule, topic)
 }
 
+// Whether the statements at these positions are special meals that share a date.
+pub spec fn is_overlap(section: Section, earlier: Int, later: Int) -> Bool {
+  0 <= earlier < later < section.statements.size
+    and section.statements[earlier].rule is :special(first)
+    and section.statements[later].rule is :special(second)
+    and share_a_date(first.dates, second.dates)
+}
+
 pub spec fn is_early(dated: Rule, starting: Rule) -> Bool {
   starting is :start(start) and match dated {
     :start(_) | :feed(_) | :exception(_, _) => false
     :end(date) | :change(date, _) => date < start
+    :special(special) => any range in special.dates.ranges { range.first < start.day_number() }
     :fast(days) => any range in days.dates { range.first < start.day_number() }
   }
 }
@@ -44,7 +54,14 @@ pub spec fn is_valid_section(section: Section) -> Bool {
   has_line_about(section, :start)
     and has_line_about(section, feed_line)
     and every topic: Topic { has_no_repeat(section, topic) }
+    and has_no_overlap(section)
     and has_no_early_date(section)
+}
+
+pub spec fn has_no_overlap(section: Section) -> Bool {
+  every later in 0..section.statements.size {
+    every earlier in 0..later { not is_overlap(section, earlier, later) }
+  }
 }
 
 pub spec fn has_no_repeat(section: Section, topic: Topic) -> Bool {
@@ -70,6 +87,13 @@ pub spec fn is_mistake_in(section: Section, mistake: Mistake) -> Bool {
         statements[earlier].line == first_line and is_repeat(section, topic, earlier, later)
       }
     }
+    :shared_date(first_line) => any later in 0..statements.size {
+      statements[later].line == mistake.line and any earlier in 0..later {
+        statements[earlier].line == first_line
+          and is_overlap(section, earlier, later)
+          and every before in 0..earlier { not is_overlap(section, before, later) }
+      }
+    }
     :before_start(_, start_line) => any dated in statements {
       dated.line == mistake.line and any starting in statements {
         starting.line == start_line and is_early(dated.rule, starting.rule)
@@ -88,6 +112,18 @@ pub spec fn lists_repeats(mistakes: [Mistake], section: Section, topic: Topic) -
           mistake.line == section.statements[later].line
             and mistake.fault is :settled_twice(listed, _)
             and listed == topic
+        }
+      }
+    }
+  }
+}
+
+pub spec fn lists_overlaps(mistakes: [Mistake], section: Section) -> Bool {
+  every later in 0..section.statements.size {
+    every earlier in 0..later {
+      if is_overlap(section, earlier, later) {
+        any mistake in mistakes {
+          mistake.line == section.statements[later].line and mistake.fault is :shared_date(_)
         }
       }
     }
@@ -116,6 +152,7 @@ pub spec fn lists_early_dates(mistakes: [Mistake], section: Section) -> Bool {
 
 pub spec fn lists_mistakes_in(mistakes: [Mistake], section: Section) -> Bool {
   lists_missing_lines(mistakes, section)
+    and lists_overlaps(mistakes, section)
     and lists_early_dates(mistakes, section)
     and every topic: Topic { lists_repeats(mistakes, section, topic) }
 }
