@@ -93,30 +93,75 @@ test "spaces and invisible characters don't make a second animal" {
     == ["4: conflicts with line 1: {name} has two diets"]
 }
 
-// What each line settles is written out by hand, in the words of its message.
-table Sample   | text: Str                 | settles: Str {
-  start        | "start 2027-01-04"        | "`start` lines"
-  feed         | "feed hay"                | "`feed` lines"
-  monday       | "on Mon feed egg"         | "rules for Monday"
-  long_weekend | "on Sun to Mon feed ice"  | "rules for Monday,rules for Sunday"
-  sunday_fast  | "fast on Sun, 2027-01-04" | "rules for Sunday"
-  early_fast   | "fast on 2027-01-03"      | ""
-}
+// What's wrong with each line is written out by hand, in the words of its message. A line of
+// special meals has a digit for each of its days in January.
+data Sample { text: Text, settles: List<Text> = [], special_days: Text = "", early: Text? = none }
+
+const start_sample = Sample { text: "start 2027-01-04", settles: ["`start` lines"] }
+const feed_sample = Sample { text: "feed hay", settles: ["`feed` lines"] }
+const monday_sample = Sample { text: "on Mon feed egg", settles: ["rules for Monday"] }
+
+const plain_samples: List<Sample> = [
+  start_sample,
+  feed_sample,
+  monday_sample,
+  Sample { text: "on Sun to Mon feed ice", settles: ["rules for Monday", "rules for Sunday"] },
+  Sample { text: "fast on Sun, 2027-01-04", settles: ["rules for Sunday"] },
+  Sample { text: "fast on 2027-01-03", early: "a fast" },
+]
+
+const change_samples: List<Sample> = [
+  start_sample,
+  feed_sample,
+  monday_sample,
+  Sample { text: "from 2027-01-04 feed bran", settles: ["usual menus from 2027-01-04"] },
+  Sample { text: "from 2027-01-04 usual on Mon", settles: ["rules for Monday from 2027-01-04"] },
+  Sample {
+    text: "from 2027-01-04 fast on Sun to Mon",
+    settles: ["rules for Monday from 2027-01-04", "rules for Sunday from 2027-01-04"],
+  },
+  Sample {
+    text: "from 2027-01-03 on Mon feed egg",
+    settles: ["rules for Monday from 2027-01-03"],
+    early: "a change",
+  },
+]
+
+const special_samples: List<Sample> = [
+  start_sample,
+  Sample { text: "end 2027-01-04", settles: ["`end` lines"] },
+  Sample { text: "end 2027-01-03", settles: ["`end` lines"], early: "an end" },
+  Sample { text: "on 2027-01-04 feed a", special_days: "4" },
+  Sample { text: "on 2027-01-05 to 2027-01-06 feed a", special_days: "56" },
+  Sample {
+    text: "on 2027-01-06, 2027-01-03 to 2027-01-04 feed a",
+    special_days: "346",
+    early: "a special meal",
+  },
+]
 
 fn expected_problems(lines: [Sample]) -> List<Text> {
   var problems = List<Text>()
-  if not lines.has(:start) { problems.push("1: Pip has no `start` line") }
-  if not lines.has(:feed) { problems.push("1: Pip has no `feed` line") }
+  if not lines.has(start_sample) { problems.push("1: Pip has no `start` line") }
+  if not lines.has(feed_sample) { problems.push("1: Pip has no `feed` line") }
   for at, line in lines {
-    for topic in line.settles.split(',').filter(topic => topic != "") {
-      if lines[..at].find_where(earlier => earlier.settles.contains(topic)) is some(first) {
+    for topic in line.settles {
+      if lines[..at].find_where(earlier => earlier.settles.has(topic)) is some(first) {
         problems.push("{at + 2}: conflicts with line {first + 2}: Pip has two {topic}")
       }
     }
 
-    if line == :early_fast and lines.find(:start) is some(start) {
+    days = line.special_days.bytes
+    if lines[..at].find_where(earlier => days.any(day => earlier.special_days.bytes.has(day)))
+        is some(first) {
       problems.push(
-        "{at + 2}: conflicts with line {start + 2}: Pip has a fast before the diet starts"
+        "{at + 2}: conflicts with line {first + 2}: Pip has two special meals on one date"
+      )
+    }
+
+    if line.early is some(noun) and lines.find(start_sample) is some(start) {
+      problems.push(
+        "{at + 2}: conflicts with line {start + 2}: Pip has {noun} before the diet starts"
       )
     }
   }
@@ -124,16 +169,21 @@ fn expected_problems(lines: [Sample]) -> List<Text> {
   problems
 }
 
-fn check_every_file_from(lines: [Sample], more: Int) {
+fn check_every_file_from(lines: [Sample], samples: [Sample], more: Int) {
   expect problems_in("animal Pip\n{lines.map(line => line.text).join("\n")}")
     == expected_problems(lines)
   if more > 0 {
-    for next in Sample.all { check_every_file_from(lines + [next], more - 1) }
+    for next in samples { check_every_file_from(lines + [next], samples, more - 1) }
   }
 }
 
 test "every short diet gets just the messages that a reader of its lines would give" {
-  check_every_file_from([], 5)
+  check_every_file_from([], plain_samples, 5)
+}
+
+test "so does every short diet with changes, special meals or ends" {
+  check_every_file_from([], change_samples, 4)
+  check_every_file_from([], special_samples, 4)
 }
 
 test "a diet has at most one end, which isn't before its start" {

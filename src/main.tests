@@ -112,6 +112,31 @@ test "any range prints what a keeper with bookmarks would serve" (
   })
 }
 
+test "a new change, special meal or end leaves the sheets before its date alone" (
+  plan: Plan,
+  offset: Offset,
+) {
+  date = date_at(plan.start + offset)
+  before = diet_file.read_diets(plan.file())
+  for line in [
+    "from {date} feed [a, b]",
+    "from {date} on Sat to Mon feed [a, b]",
+    "from {date} fast on Tue, Wed",
+    "from {date} usual on Mon to Sun",
+    "on {date_at(plan.start + offset + 9)}, {date} feed [a, b]",
+    "end {date}",
+  ] {
+    after = diet_file.read_diets("{plan.file()}{line}") catch rejected {
+      expect rejected.problems.all(problem => problem.message.contains(": Pip has two "))
+      continue
+    }
+
+    for day in 0..plan.start + offset {
+      expect sheet.kitchen_sheet(after, date_at(day)) == sheet.kitchen_sheet(before, date_at(day))
+    }
+  }
+}
+
 const every_feature = """
   # A comment
   animal "Zoë, the otter"
@@ -120,6 +145,12 @@ const every_feature = """
       clams,]
     on Sat to Sun, Tue feed [ice, egg]
     fast on Mon, 2027-01-06 to 2027-01-07
+    from 2027-02-01 feed [eel, crab]
+    from 2027-02-01 usual on Sat
+    from 2027-03-01 on Mon feed egg
+    from 2027-03-01 fast on Tue
+    on 2027-12-21, 2027-12-23 to 2027-12-24 feed [mince, cake]
+    end 2027-12-25
   """
 
 test "a damaged file is either printed or rejected with one of its lines" (

@@ -19,8 +19,9 @@ pub data Plan {
   first_exception: Shape,
   second_exception: Shape,
   choices: List<(WeekdayIndex, Choice)>,  // The last choice for a weekday counts.
-  fasts: Fasts,
+  fasts: Ranges,
   changes: Changes,
+  specials: Specials,
   is_upside_down: Bool,  // Whether the lines are written last to first.
 }
 
@@ -31,9 +32,12 @@ pub type Change =
   | fast(WeekdayIndex, Length)
   | usual(WeekdayIndex, Length)
 
+pub data Special { first: (Offset, Length), rest: Ranges, shape: Shape }
+pub type Specials = List<Special> where it.size <= 4
 pub type Changes = List<(Offset, Change)> where it.size <= 10
 
-pub type Fasts = List<(Offset, Length)> where it.size <= 4  // Each offset is from the diet's start.
+// Each offset is from the diet's start.
+pub type Ranges = List<(Offset, Length)> where it.size <= 4
 
 pub const weekday_names: [Str; 7] = [
   "Monday", "Tuesday", "Wednesday", "Thursday", "Friday", "Saturday", "Sunday",
@@ -113,6 +117,23 @@ fn Change.written(self, name: Str) -> Text {
   }
 }
 
+fn Special.ranges(self) -> List<(Offset, Length)> { [@first] + @rest }
+
+fn Special.has(self, offset: Int) -> Bool {
+  @ranges().any(((first, length)) => first <= offset <= first + length)
+}
+
+// Leaves out each line that would be rejected.
+fn Plan.kept_specials(self) -> List<Special> {
+  var kept = List<Special>()
+  for special in @specials {
+    days = List.filled_by(45, offset => offset).filter(offset => special.has(offset))
+    if not kept.any(earlier => days.any(day => earlier.has(day))) { kept.push(special) }
+  }
+
+  kept
+}
+
 // Returns a diet file for an animal called Pip.
 pub fn Plan.file(self) -> Text {
   var lines: List<Text> = [
@@ -138,6 +159,13 @@ pub fn Plan.file(self) -> Text {
 
   for index, (offset, change) in @kept_changes() {
     lines.push("from {date_at(@start + offset)} {change.written("change{index}")}")
+  }
+
+  for index, special in @kept_specials() {
+    dates = special.ranges().map(
+      ((offset, length)) => "{date_at(@start + offset)} to {date_at(@start + offset + length)}"
+    )
+    lines.push("on {dates.join(", ")} feed {bookmarked(special.shape, "special{index}").written()}")
   }
 
   if @is_upside_down { lines.reverse() }
@@ -179,6 +207,9 @@ pub fn Plan.sheets(self, last: Int) -> List<Text> {
   }
 
   changes = @kept_changes()
+  specials = @kept_specials()
+  var special_menus =
+    List.filled_by(specials.size, index => bookmarked(specials[index].shape, "special{index}"))
   var sheets = List<Text>()
   for offset in 0..=last {
     for index, (from, change) in changes {
@@ -192,6 +223,8 @@ pub fn Plan.sheets(self, last: Int) -> List<Text> {
       "  Pip  (diet starts {date_at(@start)})"
     } else if @end is some(end) and offset > @start + end {
       "  Pip  (diet ended {date_at(@start + end)})"
+    } else if not is_fast and specials.find_where(each => each.has(offset - @start)) is some(at) {
+      "[ ]  Pip  {special_menus[at].serve()}  (special meal)"
     } else {
       match if is_fast { Card.fast } else { kitchen.cards[weekday] } {
         :fast => "  Pip  FAST: serve nothing"
