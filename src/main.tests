@@ -193,6 +193,7 @@ fn expect_rejected_at(line: Int, rules: Str, reason: Str = "") {
 test "a schedule isn't served as a meal" with scenarios {
   (line, rules) = each(
     (3, "feed 1 rat on Sunday"),
+    (3, "feed hay from 2027-02-01"),
     (6, "feed hay\non Friday feed [\nmelon,\n[figs, cake (ON 2027-01-08)],\n]"),
   )
   expect_rejected_at(line, rules)

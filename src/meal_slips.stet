@@ -5,20 +5,28 @@ import ./weekday { Weekday }
 
 const punctuation = ascii_set_where(c => c is '!'..='~' and not c.is_letter() and not c.is_digit())
 
-// Without this, "1 rat on Sunday" would be served every day.
-pub fn has_schedule(words: [Text]) -> Bool {
+// Returns the right form of the first schedule in a meal. Without this, "1 rat on Sunday" would be
+// served every day, and "hay from 2027-02-01" at once.
+pub fn schedule_form(words: [Text]) -> Text? {
   for at in 1..words.size {
-    follows_on = words[at - 1].trim_chars(punctuation).equals_no_case_ascii("on")
-    if follows_on and is_day(words[at].trim_chars(punctuation)) { return true }
+    word = words[at - 1].trim_chars(punctuation)
+    next = words[at].trim_chars(punctuation)
+    if word.equals_no_case_ascii("on") and is_day(next) { return "`on Sunday feed ...`" }
+    if word.equals_no_case_ascii("from") and is_date(next) { return "`from {next} feed ...`" }
+    if word.equals_no_case_ascii("end") and is_date(next) {
+      return "`end {next}` on a line of its own"
+    }
   }
 
-  false
+  none
 }
+
+fn is_date(word: Str) -> Bool { Date.parse(word) is not none }
 
 fn is_day(word: Str) -> Bool {
   Weekday.parse(word) is not none
     or Weekday.from_name(word.lower_ascii().trim_suffix("s")) is not none
-    or Date.parse(word) is not none
+    or is_date(word)
 }
 
 // Without this, "[fruit (apple, pear)]" would be a rotation of two meals.

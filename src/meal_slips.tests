@@ -7,11 +7,13 @@ import ./sheet
 const monday = Date { year: 2027, month: 1, day: 4 }
 
 // Where Monday's meal is written, and what follows it on the sheet.
-table Place | before: Str                   | after: Str     | line: Int | note: Str {
-  usual     | "feed "                       | ""             | 3         | ""
-  rotation  | "feed ["                      | ", hay]"       | 3         | ""
-  exception | "feed hay\non Mon feed "      | ""             | 4         | "  (Monday exception)"
-  nested    | "feed hay\non Mon feed [\n[[" | "]\n], hay\n]" | 5         | "  (Monday exception)"
+table Place | before: Str                       | after: Str     | line: Int | note: Str {
+  usual     | "feed "                           | ""             | 3         | ""
+  rotation  | "feed ["                          | ", hay]"       | 3         | ""
+  exception | "feed hay\non Mon feed "          | ""             | 4         | "  (Monday exception)"
+  change    | "feed hay\nfrom 2027-01-04 feed " | ""             | 4         | ""
+  special   | "feed hay\non 2027-01-04 feed "   | ""             | 4         | "  (special meal)"
+  nested    | "feed hay\non Mon feed [\n[["     | "]\n], hay\n]" | 5         | "  (Monday exception)"
 }
 
 // Returns Monday's row, or the file's problems.
@@ -78,6 +80,42 @@ test "what only resembles a schedule is a meal" {
     "rat on {each("s", "Su", "Suns", "Tues", "Sundayss", "Sunday's hay", "sun-dried figs")}"
   )
   expect_served("cake on {each("2027-02-29", "2027-13-01", "2027-1-8", "8/1/2027", "2027")}")
+}
+
+fn dated_message(word: Str, date: Str) -> Text {
+  form = if word == "from" { "`from {date} feed ...`" } else { "`end {date}` on a line of its own" }
+  "a schedule is written as {form}, and quotes keep this text as a meal"
+}
+
+test "`from` or `end` before any real date is a schedule, in any case and anywhere in a meal" (
+  date: Date,
+) {
+  for word in ["from", "end"] {
+    for meal in [
+      "hay {word} {date}",
+      "{word} {date} hay",
+      "hay ({word.upper_ascii()}: {date}) only",
+    ] {
+      expect_served_only_in_quotes(meal, dated_message(word, "{date}"))
+    }
+  }
+}
+
+test "`from` or `end` before anything else is a meal" {
+  word = each("from", "end")
+  expect_served("hay {word} {each("Sunday", "2027-02-29", "2027-2-1", "2027", "of 2027-02-01")}")
+  expect_served(
+    each("{word} cuts", "hay {word}", "week{word} 2027-02-01", "hay {word}… 2027-02-01")
+  )
+}
+
+test "a change or an end that strays into a rotation isn't served" {
+  expect_served_only_in_quotes(
+    "from 2027-02-01 on Sat feed hay",
+    dated_message("from", "2027-02-01"),
+  )
+  expect_served_only_in_quotes("end 2027-06-30", dated_message("end", "2027-06-30"))
+  expect_served_only_in_quotes("usual on Monday", schedule_message)
 }
 
 fn open_message(mark: Char) -> Text {

@@ -67,10 +67,8 @@ fn read_meal(edit input: Source, opened_on: Int?) -> Text {
 
   // This slip comes first, since a comment's words may look like the others.
   if meal_slips.has_comment(words) { fail input.problem(unspaced_comment_message) }
-  if meal_slips.has_schedule(words) {
-    fail input.problem(
-      "a schedule is written as `on Sunday feed ...`, and quotes keep this text as a meal"
-    )
+  if meal_slips.schedule_form(words) is some(form) {
+    fail input.problem("a schedule is written as {form}, and quotes keep this text as a meal")
   }
 
   if meal_slips.open_mark(words) is some(mark) {
