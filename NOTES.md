@@ -40,7 +40,7 @@ None.
 - Parentheses and braces are paired separately, so `(a {b) c}` is a meal.
 - A meal with several faults gets the message for the first of these: an open double quotation mark,
   a wrong first word, a later word's `#`, its first schedule, and an open `(`, `{` or single quote.
-  A first word isn't wrong if it begins a schedule, as in `feed on Sunday 1 rat`.
+  A wrong first word that begins a schedule, as in `feed on Sunday 1 rat`, gets the schedule's.
 - The file is UTF-8, with at least one animal. Control and text direction characters are rejected,
   apart from tabs, which count as spaces, and LF or CR LF line ends.
 - An invisible character, such as a zero-width space or a soft hyphen, is rejected at the start of a

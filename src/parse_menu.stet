@@ -57,7 +57,8 @@ fn read_meal(edit input: Source, opened_on: Int?) -> Text {
 
   // A rule that strayed into a rotation mustn't be taken for a meal.
   if Keyword.from_name(first.lower_ascii()) is some(keyword) and keyword.is_reserved {
-    var message = "a meal that begins with `{keyword.name}` needs quotes"
+    var message = schedule_message(words.first_items(2))
+      else "a meal that begins with `{keyword.name}` needs quotes"
     if opened_on is some(line) {
       message += ", and a rule can't be inside the [ on line {line}"
     }
@@ -67,13 +68,15 @@ fn read_meal(edit input: Source, opened_on: Int?) -> Text {
 
   // This slip comes first, since a comment's words may look like the others.
   if meal_slips.has_comment(words) { fail input.problem(unspaced_comment_message) }
-  if meal_slips.schedule_form(words) is some(form) {
-    fail input.problem("a schedule is written as {form}, and quotes keep this text as a meal")
-  }
-
+  if schedule_message(words) is some(message) { fail input.problem(message) }
   if meal_slips.open_mark(words) is some(mark) {
     fail input.problem("a {mark} is left open: put the whole meal in straight double quotes")
   }
 
   words.join(" ")
+}
+
+fn schedule_message(words: [Text]) -> Text? {
+  form = try meal_slips.schedule_form(words)
+  "a schedule is written as {form}, and quotes keep this text as a meal"
 }

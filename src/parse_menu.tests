@@ -90,3 +90,11 @@ test "a meal may begin with `end`" {
 test "a meal may begin with `from` or `usual`" {
   expect written(parsed("[from the freezer, usual mix]")) == "[<from the freezer> <usual mix>]"
 }
+
+test "a meal that begins with a schedule gets the schedule's message" {
+  message = "a schedule is written as `on Sunday feed ...`, and quotes keep this text as a meal"
+  expect problem_in(each("on Sunday 1 rat", "ON 2027-01-08: cake")) == "1: {message}"
+  expect problem_in("[a,\non Sunday feed b]")
+    == "2: {message}, and a rule can't be inside the [ on line 1"
+  expect problem_in(each("on", "on the bone")) == "1: a meal that begins with `on` needs quotes"
+}
