@@ -39,6 +39,35 @@ expect_equal "exit code for conflicts" "$code" 1
 expect_equal "conflicts" "$(grep -c 'conflicts with line 200004: .* Monday$' err)" 49999
 test ! -s out
 
+# One animal with 200,000 changes, latest first. Each March, it gets a new menu on the 1st, and its
+# Mondays change back and forth.
+awk 'BEGIN {
+  print "animal Bear\nstart 1000-01-01\nfeed hay"
+  for (n = 199999; n >= 0; n--) {
+    change = n % 25 == 0 ? "feed [first, second]" : n % 2 ? "usual on Mon" : "on Mon feed egg"
+    printf "from %d-03-%02d %s\n", 1000 + n / 25, 1 + n % 25, change
+  }
+}' > changes.diet
+"$PROGRAM" changes.diet --from 8999-01-01 --to 8999-12-31 > out
+expect_equal "rows after many changes" "$(grep -c Bear out)" 365
+"$PROGRAM" changes.diet --from 8999-03-01 --to 8999-03-02 > out
+expect_equal "the last new menu" "$(awk '/Bear/ { printf "%s ", $4 }' out)" "first second "
+
+# The same with 200,000 lines of special meals too.
+awk 'BEGIN {
+  for (n = 199999; n >= 0; n--) printf "on %d-04-%02d feed cake\n", 1000 + n / 25, 1 + n % 25
+}' >> changes.diet
+"$PROGRAM" changes.diet --from 8999-01-01 --to 8999-12-31 > out
+expect_equal "special meals in a year" "$(grep -c 'special meal' out)" 25
+
+# Each of 50,000 more lines shares a date with half of those, and is set against the first.
+awk 'BEGIN { for (n = 0; n < 50000; n++) print "on 1000-01-01 to 4999-12-31 feed pie" }' >> changes.diet
+code=0
+"$PROGRAM" changes.diet > out 2> err || code=$?
+expect_equal "exit code for shared dates" "$code" 1
+expect_equal "shared dates" "$(grep -c 'conflicts with line 300004: ' err)" 50000
+test ! -s out
+
 # Rotations nest to any depth.
 awk 'BEGIN {
   printf "animal Deep\nstart 2027-01-01\nfeed "
