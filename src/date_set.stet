@@ -22,8 +22,16 @@ pub type DateSet { pub readonly ranges: List<DateRange> }
 pub fn DateSet.of(ranges: [DateRange]) -> DateSet {
   claim every day: Int { includes(result.ranges, day) == includes(ranges, day) }
 
+  sorted = ranges.sorted_by(range => range.first)
   var merged = List<DateRange>()
-  for range in ranges.sorted_by(range => range.first) {
+  for at, range in sorted {
+    invariant are_in_order(merged)
+    invariant every done in merged {
+      every later in sorted[at..] { done.first <= later.first }
+    }
+
+    invariant every day: Int { includes(merged, day) == includes(sorted[..at], day) }
+
     if edit merged.last() is some(latest) and range.first <= latest.last + 1 {
       latest.last = max(latest.last, range.last)
     } else {
@@ -67,7 +75,23 @@ pub spec fn share_a_date(first: DateSet, second: DateSet) -> Bool {
 pub fn DateSet.overlaps(self, other: DateSet) -> Bool {
   claim result == share_a_date(self, other)
 
+  proof ranges_meet(self, other)
   other.ranges.any(range => @has_any(range))
+}
+
+proof fn ranges_meet(first: DateSet, second: DateSet) {
+  claim share_a_date(first, second) == any one in first.ranges {
+    any other in second.ranges { one.first <= other.last and other.first <= one.last }
+  }
+
+  prove every one in first.ranges {
+    every other in second.ranges {
+      if one.first <= other.last and other.first <= one.last {
+        includes(first.ranges, max(one.first, other.first))
+          and includes(second.ranges, max(one.first, other.first))
+      }
+    }
+  }
 }
 
 // Goes through the days in `start..end` one at a time.
@@ -87,11 +111,54 @@ pub fn DateSet.count_outside(self, weekdays: Weekdays, start: Boundary, end: Bou
 
   var count = 0, counted_to = start
   for at in @ranges_before(start)..@ranges.size {
+    invariant start <= counted_to <= end and count == @counted_outside(weekdays, start, counted_to)
+    invariant every done in @ranges[..at] { min(done.last + 1, end) <= counted_to }
+    invariant every later in @ranges[at..] { counted_to <= later.last }
+
     range = @ranges[at]
     if range.first >= end { break }
-    if range.first > counted_to { count += weekdays.count_in(counted_to, range.first) }
+    if range.first > counted_to {
+      proof counted_between_ranges(self, weekdays, start, counted_to, range.first)
+      count += weekdays.count_in(counted_to, range.first)
+    }
+
+    proof uncounted_in_range(
+      self,
+      weekdays,
+      at,
+      start,
+      max(counted_to, range.first),
+      min(range.last + 1, end),
+    )
     counted_to = min(range.last + 1, end)
   }
 
+  // No range is left between here and `end`.
+  proof counted_between_ranges(self, weekdays, start, counted_to, end)
   count + weekdays.count_in(counted_to, end)
+}
+
+proof fn counted_between_ranges(set: DateSet, weekdays: Weekdays, start: Int, from: Int, to: Int) {
+  require start <= from <= to
+  require from == to or every range in set.ranges { range.last < from or to <= range.first }
+  decreases to - from
+  claim set.counted_outside(weekdays, start, to)
+    == set.counted_outside(weekdays, start, from) + weekdays.counted(from, to)
+
+  if from < to { counted_between_ranges(set, weekdays, start, from, to - 1) }
+}
+
+proof fn uncounted_in_range(
+  set: DateSet,
+  weekdays: Weekdays,
+  at: Int,
+  start: Int,
+  from: Int,
+  to: Int,
+) {
+  require 0 <= at < set.ranges.size, set.ranges[at].first <= from <= to <= set.ranges[at].last + 1
+  decreases to - from
+  claim set.counted_outside(weekdays, start, to) == set.counted_outside(weekdays, start, from)
+
+  if from < to { uncounted_in_range(set, weekdays, at, start, from, to - 1) }
 }

@@ -17,7 +17,7 @@ pub type Diet {
   pub readonly specials: List<Special>,
   overridden: DateSet,
 }
-  claim are_valid_specials(@specials, @start)
+  claim share_no_date(@specials) and are_from(@specials, @start)
   // The standing rules lose just the dates of fasts and special meals.
   claim every day: Int {
     includes(@overridden.ranges, day)
@@ -25,11 +25,17 @@ pub type Diet {
         or any special in @specials { includes(special.dates.ranges, day) })
   }
 
-// No date has two special meals, and none is before the start.
-pub spec fn are_valid_specials(specials: [Special], start: Date) -> Bool {
-  every later, special in specials {
-    (every range in special.dates.ranges { range.first >= start.day_number() })
-      and every earlier in 0..later { not share_a_date(specials[earlier].dates, special.dates) }
+pub spec fn share_no_date(specials: [Special]) -> Bool {
+  every later in 0..specials.size {
+    every earlier in 0..later {
+      not share_a_date(specials[earlier].dates, specials[later].dates)
+    }
+  }
+}
+
+pub spec fn are_from(specials: [Special], start: Date) -> Bool {
+  every special in specials {
+    every range in special.dates.ranges { range.first >= start.day_number() }
   }
 }
 
@@ -89,7 +95,7 @@ pub fn Diet.new(
   take fasts: DateSet,
   take specials: List<Special>,
 ) -> Diet {
-  proved require are_valid_specials(specials, start)
+  proved require share_no_date(specials), are_from(specials, start)
   claim result.name == old name and result.start == start and result.end == end
   claim result.schedule == old schedule and result.fasts == old fasts
   claim result.specials == old specials
@@ -177,10 +183,45 @@ fn Diet.special_servings_before(self, day: DayNumber, special: Special) -> Size 
   claim result == @times_special_served(special, day)
 
   var servings = 0
-  for range in special.dates.ranges {
+  spec var counted_to: Int = @start.day_number()
+  for at, range in special.dates.ranges {
+    invariant @start.day_number() <= counted_to <= day
+    invariant servings == @times_special_served(special, counted_to)
+    invariant every done in special.dates.ranges[..at] { min(done.last + 1, day) <= counted_to }
+    invariant every later in special.dates.ranges[at..] { counted_to <= later.first }
+
     if range.first >= day { break }
+    proof unserved_between_ranges(self, special, counted_to, range.first)
+    proof served_in_range(self, special, at, min(range.last + 1, day))
     servings += @fasts.count_outside(Weekdays.all(), range.first, min(range.last + 1, day))
+    spec counted_to = min(range.last + 1, day)
   }
 
+  proof unserved_between_ranges(self, special, counted_to, day)
   servings
+}
+
+proof fn unserved_between_ranges(diet: Diet, special: Special, from: Int, to: Int) {
+  require from <= to
+  require from == to
+    or every range in special.dates.ranges { range.last < from or to <= range.first }
+  decreases to - from
+  claim diet.times_special_served(special, to) == diet.times_special_served(special, from)
+
+  if from < to { unserved_between_ranges(diet, special, from, to - 1) }
+}
+
+proof fn served_in_range(diet: Diet, special: Special, at: Int, to: Int) {
+  require 0 <= at < special.dates.ranges.size
+
+  spec range = special.dates.ranges[at]
+
+  require diet.start.day_number() <= range.first <= to <= range.last + 1, diet.is_running(to)
+  decreases to - range.first
+
+  claim diet.times_special_served(special, to)
+    == diet.times_special_served(special, range.first)
+      + diet.fasts.counted_outside(Weekdays.all(), range.first, to)
+
+  if range.first < to { served_in_range(diet, special, at, to - 1) }
 }

@@ -1,12 +1,14 @@
 // Turns a diet file into diets, or into the list of its mistakes.
 import time { Date }
-import ./date_set { DateRange, DateSet, includes }
-import ./diet { Diet, Special, are_valid_specials }
+import ./date_set { DateRange, DateSet, includes, share_a_date }
+import ./diet { Diet, Special, share_no_date }
 import ./mistakes { Mistake, Topic, find_mistakes }
-import ./schedule { Schedule, StandingRule, settle_every_day, undated }
+import ./schedule { Schedule, StandingRule, Subject, are_tied, names, settle_every_day, undated }
 import ./source { Problem }
 import ./syntax { Rule, Section, Statement }
-import ./validity { has_no_repeat, is_about, is_repeat, is_valid_file, is_valid_section }
+import ./validity {
+  has_no_overlap, has_no_repeat, is_about, is_repeat, is_valid_file, is_valid_section,
+}
 
 // The problems are in the order of their lines.
 pub data Rejected { problems: List<Problem> }
@@ -130,15 +132,23 @@ fn build_diet(section: Section) -> Diet {
   Diet.new(
     section.name,
     start,
-    last_day(section.statements),
+    last_day(section),
     Schedule.of(standing_rules(section)),
     DateSet.of(dated_fasts(section.statements)),
-    special_meals(section.statements),
+    special_meals(section),
   )
 }
 
-fn last_day(statements: [Statement]) -> Date? {
-  some(:end(last)) = statements.first_where(each => each.rule is :end(_))?.rule else return none
+fn last_day(section: Section) -> Date? {
+  proved require has_no_repeat(section, :end)
+  claim every statement in section.statements {
+    if statement.rule is :end(last) { result == last }
+  }
+
+  claim result is none or any statement in section.statements { statement.rule is :end(_) }
+
+  some(:end(last)) =
+    section.statements.first_where(each => each.rule is :end(_))?.rule else return none
   last
 }
 
@@ -148,7 +158,22 @@ fn standing_rules(section: Section) -> List<StandingRule> {
   claim settle_every_day(result)
 
   var rules = List<StandingRule>()
-  for statement in section.statements {
+  for at, statement in section.statements {
+    // What a rule names from its date is in no later statement.
+    invariant every rule in rules {
+      every subject: Subject {
+        if names(rule.effect, subject) {
+          every later in at..section.statements.size {
+            not is_about(section.statements[later].rule, :standing(rule.from, subject))
+          }
+        }
+      }
+    }
+
+    invariant every later in 0..rules.size {
+      every earlier in 0..later { not are_tied(rules[earlier], rules[later]) }
+    }
+
     match statement.rule {
       :start(_) | :end(_) | :special(_) => {}
       :change(date, effect) => rules.push(StandingRule { from: date.day_number(), effect })
@@ -175,11 +200,23 @@ fn dated_fasts(statements: [Statement]) -> List<DateRange> {
   fasts
 }
 
-fn special_meals(statements: [Statement]) -> List<Special> {
-  claim result == statements.filter_map(each => special_in(each.rule))
+fn special_meals(section: Section) -> List<Special> {
+  proved require has_no_overlap(section)
+  claim result == section.statements.filter_map(each => special_in(each.rule))
+  claim share_no_date(result)
 
   var specials = List<Special>()
-  for statement in statements {
+  for at, statement in section.statements {
+    // A special meal's dates are in no later statement.
+    invariant every special in specials {
+      every later in at..section.statements.size {
+        not (section.statements[later].rule is :special(other)
+          and share_a_date(special.dates, other.dates))
+      }
+    }
+
+    invariant share_no_date(specials)
+
     if statement.rule is :special(special) { specials.push(special) }
   }
 

@@ -8,8 +8,8 @@ import ./syntax { Rule, Section, Statement }
 import ./validity {
   has_no_second_diet, is_same_animal, is_second_diet, lists_second_diets, is_valid_file, feed_line,
   has_line_about, is_about, has_no_early_date, has_no_repeat, is_mistake_in, is_valid_section,
-  lists_early_dates, lists_missing_lines, lists_mistakes_in, lists_repeats, has_no_overlap,
-  lists_overlaps,
+  lists_early_dates, lists_missing_lines, lists_mistakes_in, lists_repeat, lists_repeats,
+  has_no_overlap, lists_overlaps,
 }
 import ./weekday { Weekday, Weekdays }
 
@@ -143,7 +143,50 @@ fn repeats(section: Section) -> List<Mistake> {
 
   var first_about = Map<Topic, Size>(), mistakes = List<Mistake>()
   for at, statement in section.statements {
-    for topic in topics_of(statement.rule) {
+    invariant every topic, first in first_about {
+      first < at and is_about(section.statements[first].rule, topic)
+    }
+
+    invariant every done in 0..at {
+      every topic: Topic {
+        if is_about(section.statements[done].rule, topic) { first_about.has(topic) }
+      }
+    }
+
+    invariant every mistake in mistakes {
+      mistake.fault is :settled_twice(_, _) and is_mistake_in(section, mistake)
+    }
+
+    invariant every done in 0..at {
+      every topic: Topic { lists_repeat(mistakes, section, topic, done) }
+    }
+
+    topics = topics_of(statement.rule)
+    for index, topic in topics {
+      invariant every known, first in first_about {
+        first <= at and is_about(section.statements[first].rule, known)
+      }
+
+      invariant every done in 0..at {
+        every known: Topic {
+          if is_about(section.statements[done].rule, known) {
+            first_about.get(known) is some(first) and first < at
+          }
+        }
+      }
+
+      invariant every mistake in mistakes {
+        mistake.fault is :settled_twice(_, _) and is_mistake_in(section, mistake)
+      }
+
+      invariant every done in 0..at {
+        every known: Topic { lists_repeat(mistakes, section, known, done) }
+      }
+
+      invariant every known in topics[..index] {
+        first_about.has(known) and lists_repeat(mistakes, section, known, at)
+      }
+
       first = first_about.get_or_insert(topic, at)
       if first != at {
         fault = Fault.settled_twice(topic, section.statements[first].line)

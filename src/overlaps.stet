@@ -24,6 +24,8 @@ pub fn first_overlaps(sets: [DateSet]) -> List<Overlap> {
 
   var suspects = List<Size>()
   for at, set in sets {
+    invariant every done in 0..at { sets[done].ranges.is_empty() or suspects.has(done) }
+
     if not set.ranges.is_empty() { suspects.push(at) }
   }
 

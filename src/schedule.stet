@@ -79,6 +79,10 @@ pub fn Effect.weekdays(self) -> Weekdays {
   }
 }
 
+fn Schedule.begun_by(self, day: DayNumber) -> [StandingRule] {
+  @rules[..@rules.partition_point(rule => rule.from <= day)]
+}
+
 // Returns the one rule that decides this day.
 pub fn Schedule.rule_on(self, day: DayNumber) -> read StandingRule {
   claim @rules.has(result) and decides(@rules, result, day)
@@ -87,7 +91,7 @@ pub fn Schedule.rule_on(self, day: DayNumber) -> read StandingRule {
   }
 
   weekday = Weekday.on(day)
-  begun = @rules[..@rules.partition_point(rule => rule.from <= day)]
+  begun = @begun_by(day)
   if begun.last_where(rule => rule.effect.weekdays().has(weekday)) is some(weekly) {
     if weekly.effect is not :usual(_) { return weekly }
   }
@@ -124,12 +128,20 @@ pub fn Schedule.count_days(
   proved require start <= day and decides(@rules, rule, day)
   claim result == @counted(rule, skipped, start, day)
 
+  proof uncounted_before_rule(self, rule, skipped, start, max(start, rule.from))
   is_usual = rule.effect is :feed(_)
   var weekdays = if is_usual { Weekdays.all() } else { rule.effect.weekdays() }
   var count = 0, counted_to: Boundary = max(start, rule.from)
-  for other in @rules {
-    if other.from > day { break }
+  begun = @begun_by(day)
+  for at, other in begun {
+    invariant max(start, rule.from) <= counted_to <= day
+    invariant count == @counted(rule, skipped, start, counted_to)
+    invariant every done in @rules[..at] { done.from <= counted_to }
+    invariant every weekday: Weekday { weekdays.has(weekday) == @keeps(rule, weekday, at) }
+
     if other.from > counted_to {
+      proof decided_by_weekday(self, rule, weekdays, at, counted_to, other.from)
+      proof counted_by_weekday(self, rule, skipped, weekdays, start, counted_to, other.from)
       count += skipped.count_outside(weekdays, counted_to, other.from)
       counted_to = other.from
     }
@@ -141,5 +153,105 @@ pub fn Schedule.count_days(
     }
   }
 
+  proof decided_by_weekday(self, rule, weekdays, begun.size, counted_to, day)
+  proof counted_by_weekday(self, rule, skipped, weekdays, start, counted_to, day)
   count + skipped.count_outside(weekdays, counted_to, day)
+}
+
+// Whether a rule has this weekday, going by just the first `done` rules.
+spec fn Schedule.keeps(self, rule: StandingRule, weekday: Weekday, done: Int) -> Bool {
+  if done <= 0 or done > @rules.size {
+    return rule.effect is :feed(_) or names(rule.effect, :weekday(weekday))
+  }
+
+  latest = @rules[done - 1]
+  if names(latest.effect, :weekday(weekday)) {
+    if rule.effect is :feed(_) { return latest.effect is :usual(_) }
+    if latest.from > rule.from { return false }
+  }
+
+  @keeps(rule, weekday, done - 1)
+}
+
+proof fn keeps_its_weekdays(schedule: Schedule, rule: StandingRule, weekday: Weekday, done: Int) {
+  require 0 <= done <= schedule.rules.size
+  decreases done
+
+  spec rules = schedule.rules
+  spec subject = Subject.weekday(weekday)
+  claim if rule.effect is not :feed(_) {
+    schedule.keeps(rule, weekday, done)
+      == (names(rule.effect, subject) and every at in 0..done {
+        not (names(rules[at].effect, subject) and rules[at].from > rule.from)
+      })
+  }
+
+  claim if rule.effect is :feed(_) {
+    schedule.keeps(rule, weekday, done) == every at in 0..done {
+      not names(rules[at].effect, subject)
+        or rules[at].effect is :usual(_)
+        or any later in 0..done {
+          names(rules[later].effect, subject) and rules[later].from > rules[at].from
+        }
+    }
+  }
+
+  if done > 0 { keeps_its_weekdays(schedule, rule, weekday, done - 1) }
+}
+
+// Between two changes, the weekday is all that matters.
+proof fn decided_by_weekday(
+  schedule: Schedule,
+  rule: StandingRule,
+  weekdays: Weekdays,
+  done: Int,
+  from: Int,
+  to: Int,
+) {
+  require 0 <= done <= schedule.rules.size, rule.from <= from <= to
+  require is_in_force(schedule.rules, rule, :usual_menu, to)
+    or rule.effect is :exception(_, _) | :fast(_)
+  require every at in 0..done { schedule.rules[at].from <= from }
+  require every at in done..schedule.rules.size { schedule.rules[at].from >= to }
+  require every weekday: Weekday { weekdays.has(weekday) == schedule.keeps(rule, weekday, done) }
+  claim every day in from..to { decides(schedule.rules, rule, day) == weekdays.has_day(day) } by {
+    keeps_its_weekdays(schedule, rule, weekday_of(day), done)
+    prove weekdays.has_day(day) == weekdays.has(weekday_of(day))
+  }
+}
+
+proof fn counted_by_weekday(
+  schedule: Schedule,
+  rule: StandingRule,
+  skipped: DateSet,
+  weekdays: Weekdays,
+  start: Int,
+  from: Int,
+  to: Int,
+) {
+  require start <= from <= to
+  require every day in from..to { decides(schedule.rules, rule, day) == weekdays.has_day(day) }
+  decreases to - from
+  claim schedule.counted(rule, skipped, start, to)
+    == schedule.counted(rule, skipped, start, from) + skipped.counted_outside(weekdays, from, to)
+
+  if from < to {
+    counted_by_weekday(schedule, rule, skipped, weekdays, start, from, to - 1)
+  }
+}
+
+proof fn uncounted_before_rule(
+  schedule: Schedule,
+  rule: StandingRule,
+  skipped: DateSet,
+  start: Int,
+  end: Int,
+) {
+  require end <= max(start, rule.from)
+  decreases max(end - start, 0)
+  claim schedule.counted(rule, skipped, start, end) == 0
+
+  if start < end {
+    uncounted_before_rule(schedule, rule, skipped, start, end - 1)
+  }
 }

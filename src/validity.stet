@@ -105,14 +105,16 @@ pub spec fn is_mistake_in(section: Section, mistake: Mistake) -> Bool {
 
 // Whether each line that repeats a topic is among the mistakes, for that topic.
 pub spec fn lists_repeats(mistakes: [Mistake], section: Section, topic: Topic) -> Bool {
-  every later in 0..section.statements.size {
-    every earlier in 0..later {
-      if is_repeat(section, topic, earlier, later) {
-        any mistake in mistakes {
-          mistake.line == section.statements[later].line
-            and mistake.fault is :settled_twice(listed, _)
-            and listed == topic
-        }
+  every later in 0..section.statements.size { lists_repeat(mistakes, section, topic, later) }
+}
+
+pub spec fn lists_repeat(mistakes: [Mistake], section: Section, topic: Topic, later: Int) -> Bool {
+  every earlier in 0..later {
+    if is_repeat(section, topic, earlier, later) {
+      any mistake in mistakes {
+        mistake.line == section.statements[later].line
+          and mistake.fault is :settled_twice(listed, _)
+          and listed == topic
       }
     }
   }

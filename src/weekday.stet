@@ -79,6 +79,10 @@ pub fn Weekdays.add_all(edit self, others: Weekdays) {
 }
 
 pub fn Weekdays.remove_all(edit self, others: Weekdays) {
+  claim every weekday: Weekday {
+    @has(weekday) == ((old self).has(weekday) and not others.has(weekday))
+  }
+
   for index in 0..7 {
     if others.is_chosen[index] { @is_chosen[index] = false }
   }
