@@ -70,7 +70,7 @@ spec fn Diet.is_fasting_day(self, day: Int) -> Bool {
 }
 
 // How often a rule's menu was served before `day`, counted one day at a time.
-spec fn Diet.times_served(self, rule: StandingRule, day: Int) -> Int {
+pub spec fn Diet.times_served(self, rule: StandingRule, day: Int) -> Int {
   decreases max(day - @start.day_number(), 0)
   claim 0 <= result <= max(day - @start.day_number(), 0)
   claim if day <= rule.from { result == 0 }  // So a change's menu begins at its first entry.
@@ -79,7 +79,7 @@ spec fn Diet.times_served(self, rule: StandingRule, day: Int) -> Int {
   @times_served(rule, day - 1) + if @follows(rule, day - 1) { 1 } else { 0 }
 }
 
-spec fn Diet.times_special_served(self, special: Special, day: Int) -> Int {
+pub spec fn Diet.times_special_served(self, special: Special, day: Int) -> Int {
   decreases max(day - @start.day_number(), 0)
   claim 0 <= result <= max(day - @start.day_number(), 0)
 

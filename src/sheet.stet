@@ -4,6 +4,7 @@ import unicode
 import ./date_set { includes }
 import ./diet { Diet }
 import ./diet_file { has_fast_dated, is_diet_of, standing_rule_in }
+import ./past { differ_only_after }
 import ./schedule { Subject, names }
 import ./syntax { Section }
 import ./validity { has_line_about }
@@ -87,4 +88,19 @@ pub proof fn rows_keep_the_fasts(section: Section, animal: Diet, date: Date) {
 
   claim (row(animal, date)[0] == "[ ]")
     == (is_during(section, date) and not asks_for_fast(section, date))
+}
+
+// Adding changes, special meals or an end never alters an animal's row before their first date.
+pub proof fn later_lines_leave_the_row(
+  before: Section,
+  after: Section,
+  first: Diet,
+  second: Diet,
+  date: Date,
+) {
+  require is_diet_of(first, before), is_diet_of(second, after), has_line_about(before, :start)
+  require differ_only_after(before, after, date.day_number())
+  claim row(first, date) == row(second, date)
+
+  past.later_lines_leave_the_serving(before, after, first, second, date)
 }

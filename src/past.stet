@@ -1,0 +1,166 @@
+// Proves that planning ahead leaves earlier days alone. None of this runs.
+import time { Date, DayNumber }
+import ./date_set { includes }
+import ./diet { Diet, Special }
+import ./diet_file { is_diet_of, special_in, standing_rule_in }
+import ./schedule { StandingRule, Subject, decides, is_in_force }
+import ./syntax { Rule, Section }
+import ./validity { has_line_about }
+
+// Whether this is a change, a special meal or an end whose first date is after `day`.
+spec fn begins_after(rule: Rule, day: Int) -> Bool {
+  match rule {
+    :change(date, _) | :end(date) => day < date.day_number()
+    :special(special) => every range in special.dates.ranges { day < range.first }
+    :start(_) | :feed(_) | :exception(_, _) | :fast(_) => false
+  }
+}
+
+// Whether `other` has each of a section's lines, apart from those that begin after `day`.
+spec fn is_kept_in(section: Section, other: Section, day: Int) -> Bool {
+  every statement in section.statements {
+    begins_after(statement.rule, day)
+      or any kept in other.statements { kept.rule == statement.rule }
+  }
+}
+
+// The lines may be in any order, and have any numbers.
+pub spec fn differ_only_after(first: Section, second: Section, day: Int) -> Bool {
+  first.name == second.name and is_kept_in(first, second, day) and is_kept_in(second, first, day)
+}
+
+// Whether `other` has all that matters of a diet, up to and including `last`.
+spec fn is_part_of(diet: Diet, other: Diet, last: Int) -> Bool {
+  diet.start == other.start
+    and (if diet.end is some(end) and end.day_number() <= last { other.end == end })
+    and (every day: Int {
+      if diet.has_dated_fast(day) { other.has_dated_fast(day) }
+    })
+    and (every rule in diet.schedule.rules { rule.from > last or other.schedule.rules.has(rule) })
+    and every special in diet.specials {
+      other.specials.has(special) or every range in special.dates.ranges { range.first > last }
+    }
+}
+
+spec fn agree_until(first: Diet, second: Diet, last: Int) -> Bool {
+  is_part_of(first, second, last) and is_part_of(second, first, last)
+}
+
+pub proof fn later_lines_leave_the_serving(
+  before: Section,
+  after: Section,
+  first: Diet,
+  second: Diet,
+  date: Date,
+) {
+  require is_diet_of(first, before), is_diet_of(second, after), has_line_about(before, :start)
+  require differ_only_after(before, after, date.day_number())
+  claim first.start == second.start
+  claim first.serving_on(date) == second.serving_on(date)
+
+  prove has_line_about(after, :start)
+
+  kept_lines_are_part(before, after, first, second, date.day_number())
+  kept_lines_are_part(after, before, second, first, date.day_number())
+  same_serving(first, second, date)
+}
+
+proof fn kept_lines_are_part(
+  section: Section,
+  other: Section,
+  built: Diet,
+  other_built: Diet,
+  last: Int,
+) {
+  require is_diet_of(built, section),
+    is_diet_of(other_built, other),
+    has_line_about(section, :start)
+  require is_kept_in(section, other, last)
+  claim is_part_of(built, other_built, last)
+
+  has_its_lines(section, built)
+  has_its_lines(other, other_built)
+}
+
+proof fn has_its_lines(section: Section, built: Diet) {
+  require is_diet_of(built, section)
+  claim every rule in built.schedule.rules {
+    any statement in section.statements { standing_rule_in(statement.rule) == rule }
+  }
+
+  claim every statement in section.statements {
+    if standing_rule_in(statement.rule) is some(rule) { built.schedule.rules.has(rule) }
+  }
+
+  claim every special in built.specials {
+    any statement in section.statements { special_in(statement.rule) == special }
+  }
+
+  claim every statement in section.statements {
+    if special_in(statement.rule) is some(special) { built.specials.has(special) }
+  }
+}
+
+proof fn same_precedence(first: Diet, second: Diet, last: Int, day: DayNumber) {
+  require agree_until(first, second, last), day <= last
+  claim first.is_running(day) == second.is_running(day)
+  claim first.has_dated_fast(day) == second.has_dated_fast(day)
+  claim first.has_special(day) == second.has_special(day)
+}
+
+proof fn same_rule(first: Diet, second: Diet, rule: StandingRule, last: Int, day: DayNumber) {
+  require agree_until(first, second, last), day <= last
+  claim first.follows(rule, day) == second.follows(rule, day)
+
+  same_precedence(first, second, last, day)
+  prove every subject: Subject {
+    every other: StandingRule {
+      is_in_force(first.schedule.rules, other, subject, day)
+        == is_in_force(second.schedule.rules, other, subject, day)
+    }
+  }
+
+  prove decides(first.schedule.rules, rule, day) == decides(second.schedule.rules, rule, day)
+}
+
+proof fn same_turn(first: Diet, second: Diet, rule: StandingRule, last: Int, day: DayNumber) {
+  require agree_until(first, second, last), day <= last
+  decreases max(day - first.start.day_number(), 0)
+  claim first.times_served(rule, day) == second.times_served(rule, day)
+
+  if day > first.start.day_number() {
+    same_rule(first, second, rule, last, day - 1)
+    same_turn(first, second, rule, last, day - 1)
+  }
+}
+
+proof fn same_special_turn(first: Diet, second: Diet, special: Special, last: Int, day: DayNumber) {
+  require agree_until(first, second, last), day <= last
+  decreases max(day - first.start.day_number(), 0)
+  claim first.times_special_served(special, day) == second.times_special_served(special, day)
+
+  if day > first.start.day_number() {
+    same_precedence(first, second, last, day - 1)
+    same_special_turn(first, second, special, last, day - 1)
+  }
+}
+
+proof fn same_serving(first: Diet, second: Diet, date: Date) {
+  spec day = date.day_number()
+
+  require agree_until(first, second, day)
+
+  claim first.serving_on(date) == second.serving_on(date)
+
+  same_precedence(first, second, day, day)
+  if not first.is_running(day) or first.has_dated_fast(day) { return }
+  if first.specials.first_where(each => includes(each.dates.ranges, day)) is some(special) {
+    prove second.specials.has(special)
+    same_special_turn(first, second, special, day, day)
+  } else {
+    rule = first.schedule.rule_on(day)
+    prove first.follows(rule, day) and second.schedule.rules.has(rule)
+    same_rule(first, second, rule, day, day)
+    same_turn(first, second, rule, day, day)
+  }
+}
