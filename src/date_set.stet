@@ -25,7 +25,6 @@ pub fn DateSet.of(ranges: [DateRange]) -> DateSet {
   sorted = ranges.sorted_by(range => range.first)
   var merged = List<DateRange>()
   for at, range in sorted {
-    invariant are_in_order(merged)
     invariant every done in merged {
       every later in sorted[at..] { done.first <= later.first }
     }
@@ -113,7 +112,6 @@ pub fn DateSet.count_outside(self, weekdays: Weekdays, start: Boundary, end: Bou
   for at in @ranges_before(start)..@ranges.size {
     invariant start <= counted_to <= end and count == @counted_outside(weekdays, start, counted_to)
     invariant every done in @ranges[..at] { min(done.last + 1, end) <= counted_to }
-    invariant every later in @ranges[at..] { counted_to <= later.last }
 
     range = @ranges[at]
     if range.first >= end { break }

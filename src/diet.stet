@@ -188,11 +188,9 @@ fn Diet.special_servings_before(self, day: DayNumber, special: Special) -> Size 
     invariant @start.day_number() <= counted_to <= day
     invariant servings == @times_special_served(special, counted_to)
     invariant every done in special.dates.ranges[..at] { min(done.last + 1, day) <= counted_to }
-    invariant every later in special.dates.ranges[at..] { counted_to <= later.first }
 
     if range.first >= day { break }
     proof unserved_between_ranges(self, special, counted_to, range.first)
-    proof served_in_range(self, special, at, min(range.last + 1, day))
     servings += @fasts.count_outside(Weekdays.all(), range.first, min(range.last + 1, day))
     spec counted_to = min(range.last + 1, day)
   }
@@ -209,19 +207,4 @@ proof fn unserved_between_ranges(diet: Diet, special: Special, from: Int, to: In
   claim diet.times_special_served(special, to) == diet.times_special_served(special, from)
 
   if from < to { unserved_between_ranges(diet, special, from, to - 1) }
-}
-
-proof fn served_in_range(diet: Diet, special: Special, at: Int, to: Int) {
-  require 0 <= at < special.dates.ranges.size
-
-  spec range = special.dates.ranges[at]
-
-  require diet.start.day_number() <= range.first <= to <= range.last + 1, diet.is_running(to)
-  decreases to - range.first
-
-  claim diet.times_special_served(special, to)
-    == diet.times_special_served(special, range.first)
-      + diet.fasts.counted_outside(Weekdays.all(), range.first, to)
-
-  if range.first < to { served_in_range(diet, special, at, to - 1) }
 }

@@ -3,7 +3,7 @@ import time { Date }
 import ./date_set { DateRange, DateSet, includes, share_a_date }
 import ./diet { Diet, Special, share_no_date }
 import ./mistakes { Mistake, Topic, find_mistakes }
-import ./schedule { Schedule, StandingRule, Subject, are_tied, names, settle_every_day, undated }
+import ./schedule { Schedule, StandingRule, Subject, names, settle_every_day, undated }
 import ./source { Problem }
 import ./syntax { Rule, Section, Statement }
 import ./validity {
@@ -170,10 +170,6 @@ fn standing_rules(section: Section) -> List<StandingRule> {
       }
     }
 
-    invariant every later in 0..rules.size {
-      every earlier in 0..later { not are_tied(rules[earlier], rules[later]) }
-    }
-
     match statement.rule {
       :start(_) | :end(_) | :special(_) => {}
       :change(date, effect) => rules.push(StandingRule { from: date.day_number(), effect })
@@ -214,8 +210,6 @@ fn special_meals(section: Section) -> List<Special> {
           and share_a_date(special.dates, other.dates))
       }
     }
-
-    invariant share_no_date(specials)
 
     if statement.rule is :special(special) { specials.push(special) }
   }

@@ -147,12 +147,6 @@ fn repeats(section: Section) -> List<Mistake> {
       first < at and is_about(section.statements[first].rule, topic)
     }
 
-    invariant every done in 0..at {
-      every topic: Topic {
-        if is_about(section.statements[done].rule, topic) { first_about.has(topic) }
-      }
-    }
-
     invariant every mistake in mistakes {
       mistake.fault is :settled_twice(_, _) and is_mistake_in(section, mistake)
     }
@@ -163,10 +157,6 @@ fn repeats(section: Section) -> List<Mistake> {
 
     topics = topics_of(statement.rule)
     for index, topic in topics {
-      invariant every known, first in first_about {
-        first <= at and is_about(section.statements[first].rule, known)
-      }
-
       invariant every done in 0..at {
         every known: Topic {
           if is_about(section.statements[done].rule, known) {

@@ -61,6 +61,8 @@ pub proof fn later_lines_leave_the_serving(
   prove has_line_about(after, :start)
 
   kept_lines_are_part(before, after, first, second, date.day_number())
+
+  // The same holds the other way round, so the diets agree up to this date.
   kept_lines_are_part(after, before, second, first, date.day_number())
   same_serving(first, second, date)
 }
@@ -101,26 +103,16 @@ proof fn has_its_lines(section: Section, built: Diet) {
   }
 }
 
-proof fn same_precedence(first: Diet, second: Diet, last: Int, day: DayNumber) {
-  require agree_until(first, second, last), day <= last
-  claim first.is_running(day) == second.is_running(day)
-  claim first.has_dated_fast(day) == second.has_dated_fast(day)
-  claim first.has_special(day) == second.has_special(day)
-}
-
 proof fn same_rule(first: Diet, second: Diet, rule: StandingRule, last: Int, day: DayNumber) {
   require agree_until(first, second, last), day <= last
   claim first.follows(rule, day) == second.follows(rule, day)
 
-  same_precedence(first, second, last, day)
   prove every subject: Subject {
     every other: StandingRule {
       is_in_force(first.schedule.rules, other, subject, day)
         == is_in_force(second.schedule.rules, other, subject, day)
     }
   }
-
-  prove decides(first.schedule.rules, rule, day) == decides(second.schedule.rules, rule, day)
 }
 
 proof fn same_turn(first: Diet, second: Diet, rule: StandingRule, last: Int, day: DayNumber) {
@@ -139,10 +131,7 @@ proof fn same_special_turn(first: Diet, second: Diet, special: Special, last: In
   decreases max(day - first.start.day_number(), 0)
   claim first.times_special_served(special, day) == second.times_special_served(special, day)
 
-  if day > first.start.day_number() {
-    same_precedence(first, second, last, day - 1)
-    same_special_turn(first, second, special, last, day - 1)
-  }
+  if day > first.start.day_number() { same_special_turn(first, second, special, last, day - 1) }
 }
 
 proof fn same_serving(first: Diet, second: Diet, date: Date) {
@@ -152,10 +141,8 @@ proof fn same_serving(first: Diet, second: Diet, date: Date) {
 
   claim first.serving_on(date) == second.serving_on(date)
 
-  same_precedence(first, second, day, day)
   if not first.is_running(day) or first.has_dated_fast(day) { return }
   if first.specials.first_where(each => includes(each.dates.ranges, day)) is some(special) {
-    prove second.specials.has(special)
     same_special_turn(first, second, special, day, day)
   } else {
     rule = first.schedule.rule_on(day)

@@ -128,7 +128,6 @@ pub fn Schedule.count_days(
   proved require start <= day and decides(@rules, rule, day)
   claim result == @counted(rule, skipped, start, day)
 
-  proof uncounted_before_rule(self, rule, skipped, start, max(start, rule.from))
   is_usual = rule.effect is :feed(_)
   var weekdays = if is_usual { Weekdays.all() } else { rule.effect.weekdays() }
   var count = 0, counted_to: Boundary = max(start, rule.from)
@@ -136,11 +135,14 @@ pub fn Schedule.count_days(
   for at, other in begun {
     invariant max(start, rule.from) <= counted_to <= day
     invariant count == @counted(rule, skipped, start, counted_to)
-    invariant every done in @rules[..at] { done.from <= counted_to }
+
+    // `weekdays` are the ones that the rule has in the stretch that ends at this change.
     invariant every weekday: Weekday { weekdays.has(weekday) == @keeps(rule, weekday, at) }
 
     if other.from > counted_to {
       proof decided_by_weekday(self, rule, weekdays, at, counted_to, other.from)
+
+      // So the stretch can be counted by its weekdays.
       proof counted_by_weekday(self, rule, skipped, weekdays, start, counted_to, other.from)
       count += skipped.count_outside(weekdays, counted_to, other.from)
       counted_to = other.from
@@ -216,7 +218,6 @@ proof fn decided_by_weekday(
   require every weekday: Weekday { weekdays.has(weekday) == schedule.keeps(rule, weekday, done) }
   claim every day in from..to { decides(schedule.rules, rule, day) == weekdays.has_day(day) } by {
     keeps_its_weekdays(schedule, rule, weekday_of(day), done)
-    prove weekdays.has_day(day) == weekdays.has(weekday_of(day))
   }
 }
 
@@ -237,21 +238,5 @@ proof fn counted_by_weekday(
 
   if from < to {
     counted_by_weekday(schedule, rule, skipped, weekdays, start, from, to - 1)
-  }
-}
-
-proof fn uncounted_before_rule(
-  schedule: Schedule,
-  rule: StandingRule,
-  skipped: DateSet,
-  start: Int,
-  end: Int,
-) {
-  require end <= max(start, rule.from)
-  decreases max(end - start, 0)
-  claim schedule.counted(rule, skipped, start, end) == 0
-
-  if start < end {
-    uncounted_before_rule(schedule, rule, skipped, start, end - 1)
   }
 }
