@@ -52,46 +52,78 @@ and 3 if the sheets can't be written.
 | Line | Meaning |
 |-|-|
 | `animal NAME` | Begins a diet. The lines below it may come in any order. |
-| `start 2027-01-04` | The diet's first day, from which every rotation counts. Each diet has one. |
+| `start 2027-01-04` | The diet's first day. Each diet has one. |
 | `feed MENU` | The usual menu. Each diet has one. |
 | `on WEEKDAYS feed MENU` | An exception, which replaces the usual meal on those weekdays. |
 | `fast on DAYS` | Nothing is served on those weekdays or dates. |
+| `on DATES feed MENU` | A special meal, which replaces the meal on those dates. |
+| `from DATE feed MENU` | A change to the usual menu. |
+| `from DATE on WEEKDAYS feed MENU` | A change that gives those weekdays an exception. |
+| `from DATE fast on WEEKDAYS` | A change that makes those weekdays fasts. |
+| `from DATE usual on WEEKDAYS` | A change that returns those weekdays to the usual menu. |
+| `end 2027-06-30` | The diet's last day, if it has one. |
 
 - A **menu** is a meal, or a rotation: menus in `[ ]` with commas between them, taken in turn. A
   rotation may span lines.
 - A **meal** or a name is any text on one line. Put it in `"quotes"` if it has a comma or a bracket.
-  A meal also needs them if it begins with `#` or with the first word of one of the lines above.
+  A meal also needs them if it begins with `#` or with `animal`, `start`, `feed`, `on` or `fast`.
 - **Days** are a list of days and ranges, such as `Mon, Friday to Sunday, 2027-01-12 to 2027-01-14`.
+  Only `fast on DAYS` may mix weekdays with dates.
 - A **comment** begins at a `#` that begins a word, and has a space or the line's end after it. So
   `pellet #5` is a meal. Indentation doesn't matter, and nor does a keyword's or a weekday's case.
 
 **Slips.** Unless it's in straight double quotes, a meal is rejected with its line if it has:
 - **A schedule,** as in `1 rat on Sunday`: the word `on`, directly followed by a weekday (`Sunday`,
   `Sundays` or `Sun`) or a real date. Case doesn't matter, and nor does ASCII punctuation at either
-  end of those two words. Write `on Sunday feed 1 rat`.
+  end of those two words. Write `on Sunday feed 1 rat`. The word `from` or `end` directly before a
+  real date is a schedule too, as in `hay from 2027-02-01`. Write `from 2027-02-01 feed hay`.
 - **A mark that's left open,** as when a comma cuts `fruit (apple, pear)` in two. Each `(` and `{`
   needs a closing mark of its own. A word that begins with `'` or `‘` needs a `'` or `’` later in
   the meal.
 - **A comment with no space,** as in `hay #no oats`: a later word that begins with `#`, unless a
   digit from 0 to 9 comes directly after that `#`.
 
-Any other text is served as it's written, such as `beef on the bone`, `a) hay` and `goat's milk`.
-[NOTES.md](NOTES.md) has the finer points of syntax, such as hidden characters and double quotes.
+Any other text is served as it's written, such as `beef on the bone`, `end cuts`, `a) hay` and
+`goat's milk`. [NOTES.md](NOTES.md) has the finer points of syntax, such as hidden characters and
+double quotes.
 
 **A rotation moves on only when it's served.** That includes the outermost one, which waits out
-fasts and exceptions, and a rotation in an exception. Above, Pip's trout was due on Friday, and comes
-on Saturday.
+fasts, exceptions and special meals, and a rotation in any other line. Above, Pip's trout was due on
+Friday, and comes on Saturday.
 
-**Precedence.** A fast on a date beats a weekday's rule, and a weekday's rule, whether a fast or an
-exception, beats the usual menu. What that can't settle is rejected, and no sheet is printed: two
-rules for one weekday, two `start` or `feed` lines, two diets for one name, or a fast that's dated
-before the start. If the example ended with `on Thu feed 1 chicken`, you'd see:
+**Precedence.** A fast on a date comes first, then a special meal, then the weekday's rule in force,
+whether a fast or an exception, and then the usual menu in force. So a special meal lifts a weekly
+fast for that day, but never a dated one. What that can't settle is rejected, even if the lines
+agree, and no sheet is printed:
+- two undated rules for one weekday, or two `start`, `feed` or `end` lines
+- two changes with the same date, both for the usual menu or for one weekday
+- two lines of special meals that share a date
+- a fast, a change, a special meal or an end that's dated before the start
+- two diets for one name
+
+If the example ended with `on Thu feed 1 chicken`, you'd see:
 
     examples/zoo.diet:17: conflicts with line 16: Asha the lion has two rules for Thursday
 
-**Changing a diet.** Meals are worked out afresh from `start`, so leave past fasts in the file. To
-change a menu or a weekday's rule, move `start` to the day of the change, and delete earlier fasts.
-That restarts every rotation, so also turn each one to begin with the entry that's due next.
+**Changing a diet.** Meals are worked out afresh from `start`, so leave `start` and the old lines as
+they are, and add dated ones. You can enter them ahead, since they never alter a sheet before their
+first date. Asha's diet might go on:
+
+```
+  from 2027-02-01 feed [6 kg beef, 5 kg horse]  # winter
+  from 2027-03-01 usual on Thursday
+  on 2027-01-20, 2027-02-03 to 2027-02-09 feed [mince, soft fish]
+  end 2027-06-30
+```
+
+- A **change** replaces only what it names, which is the usual menu or the rule for those weekdays.
+  It holds until a later-dated change names the same thing, and may be dated on the start. Its menu
+  begins at its first entry when it's first served, even if it reads like an earlier menu. Every
+  other rotation carries on where it was, including an exception that keeps only some of its weekdays.
+- A line of **special meals** has one rotation for all its dates, taken in calendar order, and a date
+  that it names twice counts once. Its rows say `(special meal)`.
+- After the **end**, the animal's row has no box and says `(diet ended 2027-06-30)`. Lines that are
+  dated after it are checked as usual, but never take effect.
 
 ## What's proved and what's tested
 
@@ -100,17 +132,21 @@ order of the printed sheets. These are proved for all statements and dates:
 - **Rejections.** A file whose syntax is right is accepted just when it has an animal, each animal
   has a `start` and a `feed` line, and nothing conflicts. Each conflict that's reported is between
   the two lines that it names. Every line that conflicts with an earlier one is reported, and so is
-  every fast before a diet's start if it has just one, all in line order.
+  every line that's dated before a diet's start if it has just one, all in line order.
   [src/validity.stet](src/validity.stet) defines these terms.
-- **Diets.** Each animal's diet has its own name, start and usual menu, and every fast and exception
-  that's written for it, with their days and menus. It has no others.
-- **Meals.** Nothing is served on a fasting day, and from the start every other day has a meal. The
-  meal comes from the rule that the precedence picks, and no weekday has two rules. Each rotation,
-  at every depth, goes on from where it was last served.
+- **Diets.** Each animal's diet has its own name, start, end and usual menu, and every fast,
+  exception, change and special meal that's written for it, with their days and menus. It has no
+  others.
+- **Meals.** Nothing is served on a fasting day or after the end, and from the start every other day
+  has a meal. The meal comes from the rule that the precedence picks. No weekday has two rules from
+  one date, and no date has two special meals. Each rotation, at every depth, begins at its first
+  entry and goes on from where it was last served.
+- **Planning ahead.** If a file is accepted both with and without some changes, special meals or an
+  end, an animal's row is the same in both on each day before the first of their dates.
 - **Weekdays.** A date's weekday is the one that the standard library's calendar gives.
 - **Rows.** A sheet has a row for each animal, in the file's order, with its name and what it's
-  served that day. From the start, a fast's row says `FAST: serve nothing` and has no box, and every
-  other day's has a box and the meal.
+  served that day. From the start to any end, a fast's row says `FAST: serve nothing` and has no box,
+  and every other day's has a box and the meal. After the end, it has no box and says when that was.
 - **Printing.** Unless writing fails, each date in the range gets its sheet once, in order, and that
   sheet depends only on the diets and the date. A rejected file prints no sheet, and exits with 1.
   A range that's given in order isn't refused, all that's read of the file is parsed, and a run whose
@@ -123,9 +159,10 @@ These are only tested:
 - **Parsing,** which includes syntax errors, each statement's line number, and the weekdays' names.
   Generated statements are written in many styles and read back, and damaged files are tried.
 - **Finding slips in meals.** Each kind is tried in many forms, with and without quotes, in the usual
-  menu and in exceptions.
-- **The rest of a rejection:** the words for what's wrong, and printing them. They're compared with
-  a plain model's for every diet of up to five lines, drawn from six samples.
+  menu, exceptions, changes and special meals.
+- **The rest of a rejection:** the words for what's wrong, how often a line is reported, that it's
+  set against the first line that it clashes with, and printing it all. They're compared with a plain
+  model's for every diet of up to four or five lines, drawn from each of three sets of samples.
 - **Which names count as the same.** Names are typed in many ways, and compared.
 - **Lining up the columns,** which the standard library does.
 - **The command line,** finding today's date, reading the file, and the other exit codes.
