@@ -8,23 +8,25 @@ None.
    that no special meal lifts.
 2. From the start of its diet to any end, an animal gets a meal on every day that isn't a fast. It
    gets none after the end.
-3. A rotation moves on only when it is served, so it never skips or repeats a meal while it's in use.
-   The outermost rotation waits too. A change's menu begins at its first entry.
+3. A rotation moves on only when it is served, so it never skips or repeats a meal while it's in
+   use. The outermost rotation waits too. A change's menu begins at its first entry.
 4. A date's meal is the same whichever range is printed.
 5. A fast on a date beats a special meal, which beats the weekday's rule in force, which beats the
-   usual menu in force. A change replaces only what it names, until a later-dated one names that too.
+   usual menu in force. A change replaces only what it names, until a later-dated one names that
+   too.
 6. Rules that this order can't settle are rejected with their line numbers, and no sheet is printed.
 7. A meal in straight double quotes is never rejected as a slip, and is served whole.
 8. Adding a change, a special meal or an end never alters the sheet for a day before its first date,
    if the file is still accepted.
-9. A file that was accepted before there were changes, special meals and ends prints the same sheets,
-   unless a meal has `from` or `end` directly before a date.
+9. A file that was accepted before there were changes, special meals and ends prints the same
+   sheets, unless a meal has `from` or `end` directly before a date.
 
 ## Other rules
 - A sheet lists every animal, in the file's order, even one whose diet hasn't started.
 - "Today" is the date in the machine's time zone.
 - Two names are the same animal if they differ only in case, in how an accent or a space was typed,
-  or in invisible characters. Case follows Unicode's default rules, which don't pair Turkish İ with i.
+  or in invisible characters. Case follows Unicode's default rules, which don't pair Turkish İ with
+  i.
 - Fasts on dates may overlap each other and weekly fasts, since they agree.
 - Two lines that conflict are rejected even if they agree, or are dated after the end.
 - A change that's dated on the start replaces an undated line, and doesn't conflict with it.
@@ -51,5 +53,6 @@ None.
 - A line is reported once for each weekday that it conflicts on, against the first line that names
   that weekday from the same date, even if that line is in conflict too. Any other clash is reported
   once, against the first line that it clashes with.
-- A fast, a change, a special meal or an end that's dated before the start is reported once for that,
-  against the diet's first `start` line. If it also clashes with another line, that's reported first.
+- A fast, a change, a special meal or an end that's dated before the start is reported once for
+  that, against the diet's first `start` line. If it also clashes with another line, that's reported
+  first.

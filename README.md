@@ -119,9 +119,10 @@ first date. Asha's diet might go on:
 - A **change** replaces only what it names, which is the usual menu or the rule for those weekdays.
   It holds until a later-dated change names the same thing, and may be dated on the start. Its menu
   begins at its first entry when it's first served, even if it reads like an earlier menu. Every
-  other rotation carries on where it was, including an exception that keeps only some of its weekdays.
-- A line of **special meals** has one rotation for all its dates, taken in calendar order, and a date
-  that it names twice counts once. Its rows say `(special meal)`.
+  other rotation carries on where it was, including an exception that keeps only some of its
+  weekdays.
+- A line of **special meals** has one rotation for all its dates, taken in calendar order, and a
+  date that it names twice counts once. Its rows say `(special meal)`.
 - After the **end**, the animal's row has no box and says `(diet ended 2027-06-30)`. Lines that are
   dated after it are checked as usual, but never take effect.
 
@@ -145,11 +146,12 @@ order of the printed sheets. These are proved for all statements and dates:
   end, an animal's row is the same in both on each day before the first of their dates.
 - **Weekdays.** A date's weekday is the one that the standard library's calendar gives.
 - **Rows.** A sheet has a row for each animal, in the file's order, with its name and what it's
-  served that day. From the start to any end, a fast's row says `FAST: serve nothing` and has no box,
-  and every other day's has a box and the meal. After the end, it has no box and says when that was.
+  served that day. From the start to any end, a fast's row says `FAST: serve nothing` and has no
+  box, and every other day's has a box and the meal. After the end, it has no box and says when that
+  was.
 - **Printing.** Unless writing fails, each date in the range gets its sheet once, in order, and that
-  sheet depends only on the diets and the date. A rejected file prints no sheet, and exits with 1.
-  A range that's given in order isn't refused, all that's read of the file is parsed, and a run whose
+  sheet depends only on the diets and the date. A rejected file prints no sheet, and exits with 1. A
+  range that's given in order isn't refused, all that's read of the file is parsed, and a run whose
   sheets can't be written doesn't exit with 0.
 
 The proofs say nothing about a run that panics or runs out of memory. Indexes and arithmetic that
@@ -158,11 +160,12 @@ aren't proved safe are checked at run time.
 These are only tested:
 - **Parsing,** which includes syntax errors, each statement's line number, and the weekdays' names.
   Generated statements are written in many styles and read back, and damaged files are tried.
-- **Finding slips in meals.** Each kind is tried in many forms, with and without quotes, in the usual
-  menu, exceptions, changes and special meals.
+- **Finding slips in meals.** Each kind is tried in many forms, with and without quotes, in the
+  usual menu, exceptions, changes and special meals.
 - **The rest of a rejection:** the words for what's wrong, how often a line is reported, that it's
-  set against the first line that it clashes with, and printing it all. They're compared with a plain
-  model's for every diet of up to four or five lines, drawn from each of three sets of samples.
+  set against the first line that it clashes with, and printing it all. They're compared with a
+  plain model's for every diet of up to four or five lines, drawn from each of three sets of
+  samples.
 - **Which names count as the same.** Names are typed in many ways, and compared.
 - **Lining up the columns,** which the standard library does.
 - **The command line,** finding today's date, reading the file, and the other exit codes.

@@ -61,7 +61,9 @@ awk 'BEGIN {
 expect_equal "special meals in a year" "$(grep -c 'special meal' out)" 25
 
 # Each of 50,000 more lines shares a date with half of those, and is set against the first.
-awk 'BEGIN { for (n = 0; n < 50000; n++) print "on 1000-01-01 to 4999-12-31 feed pie" }' >> changes.diet
+awk 'BEGIN {
+  for (n = 0; n < 50000; n++) print "on 1000-01-01 to 4999-12-31 feed pie"
+}' >> changes.diet
 code=0
 "$PROGRAM" changes.diet > out 2> err || code=$?
 expect_equal "exit code for shared dates" "$code" 1
