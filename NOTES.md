@@ -1,11 +1,13 @@
 # Notes
 
 ## Open questions
-None.
+- Should a supplement ever be given on a fasting day? `add` alone is daily, but supplements go in
+  the food, and rule 1 says that nothing is served on a fast. So a fast's row shows none, even one
+  that names that very date, and the dose isn't made up later.
 
 ## Rules that must always hold
-1. Nothing is served on a fasting day. That's a dated fast, or a weekly fast that's in force and
-   that no special meal lifts.
+1. Nothing is served on a fasting day, not even a supplement. That's a dated fast, or a weekly fast
+   that's in force and that no special meal lifts.
 2. From the start of its diet to any end, an animal gets a meal on every day that isn't a fast. It
    gets none after the end.
 3. A rotation moves on only when it is served, so it never skips or repeats a meal while it's in
@@ -20,6 +22,10 @@ None.
    if the file is still accepted.
 9. A file that was accepted before there were changes, special meals and ends prints the same
    sheets, unless a meal has `from` or `end` directly before a date.
+10. A supplement never changes which meal an animal gets, on that day or any other.
+11. A file that was accepted before there were supplements prints the same sheets.
+12. A row with a meal ends with each supplement that names its day, once for each line, in the order
+    of the lines. No other row has any.
 
 ## Other rules
 - A sheet lists every animal, in the file's order, even one whose diet hasn't started.
@@ -43,6 +49,8 @@ None.
 - A meal with several faults gets the message for the first of these: an open double quotation mark,
   a wrong first word, a later word's `#`, its first schedule, and an open `(`, `{` or single quote.
   A wrong first word that begins a schedule, as in `feed on Sunday 1 rat`, gets the schedule's.
+- The message for a supplement's schedule always shows `on Sunday add ...`. If that schedule has a
+  date, it also shows how to write dates with `on`, even after `from` or `end`.
 - The file is UTF-8, with at least one animal. Control and text direction characters are rejected,
   apart from tabs, which count as spaces, and LF or CR LF line ends.
 - An invisible character, such as a zero-width space or a soft hyphen, is rejected at the start of a
@@ -53,6 +61,6 @@ None.
 - A line is reported once for each weekday that it conflicts on, against the first line that names
   that weekday from the same date, even if that line is in conflict too. Any other clash is reported
   once, against the first line that it clashes with.
-- A fast, a change, a special meal or an end that's dated before the start is reported once for
-  that, against the diet's first `start` line. If it also clashes with another line, that's reported
-  first.
+- A fast, a change, a special meal, a supplement or an end that's dated before the start is reported
+  once for that, against the diet's first `start` line. If it also clashes with another line, that's
+  reported first.
