@@ -199,6 +199,14 @@ test "a schedule isn't served as a meal" with scenarios {
   expect_rejected_at(line, rules)
 }
 
+test "a meal with a date is shown how to write a special meal" with scenarios {
+  expect_rejected_at(
+    3,
+    "feed cake on 2027-01-08",
+    "a schedule is written as `on 2027-01-08 feed ...`",
+  )
+}
+
 test "a meal isn't cut in two inside parentheses, braces or single quotes" with scenarios {
   (line, rules) = each(
     (3, "feed [fruit (apple, pear), hay]"),

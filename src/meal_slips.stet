@@ -11,7 +11,8 @@ pub fn schedule_form(words: [Text]) -> Text? {
   for at in 1..words.size {
     word = words[at - 1].trim_chars(punctuation)
     next = words[at].trim_chars(punctuation)
-    if word.equals_no_case_ascii("on") and is_day(next) { return "`on Sunday feed ...`" }
+    if word.equals_no_case_ascii("on") and is_weekday(next) { return "`on Sunday feed ...`" }
+    if word.equals_no_case_ascii("on") and is_date(next) { return "`on {next} feed ...`" }
     if word.equals_no_case_ascii("from") and is_date(next) { return "`from {next} feed ...`" }
     if word.equals_no_case_ascii("end") and is_date(next) {
       return "`end {next}` on a line of its own"
@@ -23,10 +24,9 @@ pub fn schedule_form(words: [Text]) -> Text? {
 
 fn is_date(word: Str) -> Bool { Date.parse(word) is not none }
 
-fn is_day(word: Str) -> Bool {
+fn is_weekday(word: Str) -> Bool {
   Weekday.parse(word) is not none
     or Weekday.from_name(word.lower_ascii().trim_suffix("s")) is not none
-    or is_date(word)
 }
 
 // Without this, "[fruit (apple, pear)]" would be a rotation of two meals.

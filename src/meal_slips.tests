@@ -57,7 +57,7 @@ test "`on` before any weekday is a schedule, in any case and anywhere in a meal"
 }
 
 test "`on` before any real date is a schedule" (date: Date) {
-  expect_served_only_in_quotes("cake on {date}", schedule_message)
+  expect_served_only_in_quotes("cake on {date}", dated_message("on", "{date}"))
 }
 
 test "a schedule's two words may have ASCII punctuation at their ends, and nothing else" {
@@ -65,8 +65,14 @@ test "a schedule's two words may have ASCII punctuation at their ends, and nothi
   mark = each("{punctuation}09AZazé…’".char_list())
   for phrase in ["-{mark}on Sundays", "on{mark} Sundays", "on -{mark}Sun", "on 2028-02-29{mark}."] {
     meal = "rat {phrase} )}"  // This closes any ( or {, so the schedule is the only slip.
+    message = if phrase.contains("Sun") {
+      schedule_message
+    } else {
+      dated_message("on", "2028-02-29")
+    }
+
     if punctuation.contains("{mark}") {
-      expect_served_only_in_quotes(meal, schedule_message)
+      expect_served_only_in_quotes(meal, message)
     } else {
       expect_served(meal)
     }
@@ -83,7 +89,12 @@ test "what only resembles a schedule is a meal" {
 }
 
 fn dated_message(word: Str, date: Str) -> Text {
-  form = if word == "from" { "`from {date} feed ...`" } else { "`end {date}` on a line of its own" }
+  form = if word == "end" {
+    "`end {date}` on a line of its own"
+  } else {
+    "`{word} {date} feed ...`"
+  }
+
   "a schedule is written as {form}, and quotes keep this text as a meal"
 }
 

@@ -93,7 +93,8 @@ test "a meal may begin with `from` or `usual`" {
 
 test "a meal that begins with a schedule gets the schedule's message" {
   message = "a schedule is written as `on Sunday feed ...`, and quotes keep this text as a meal"
-  expect problem_in(each("on Sunday 1 rat", "ON 2027-01-08: cake")) == "1: {message}"
+  expect problem_in("on Sunday 1 rat") == "1: {message}"
+  expect problem_in("ON 2027-01-08: cake") == "1: {message.replace("Sunday", "2027-01-08")}"
   expect problem_in("[a,\non Sunday feed b]")
     == "2: {message}, and a rule can't be inside the [ on line 1"
   expect problem_in(each("on", "on the bone")) == "1: a meal that begins with `on` needs quotes"
