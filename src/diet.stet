@@ -3,6 +3,7 @@ import time { Date, DayNumber }
 import ./date_set { DateSet, includes, share_a_date }
 import ./menu { Menu, meal_in_turn }
 import ./schedule { Schedule, StandingRule, decides, is_in_force }
+import ./supplement { Supplement }
 import ./weekday { Weekdays }
 
 // A line of special meals, which has one rotation for all its dates.
@@ -15,6 +16,7 @@ pub type Diet {
   pub readonly schedule: Schedule,
   pub readonly fasts: DateSet,
   pub readonly specials: List<Special>,
+  pub readonly supplements: List<Supplement>,  // These are in the order of their lines.
   overridden: DateSet,
 }
   claim share_no_date(@specials) and are_from(@specials, @start)
@@ -94,15 +96,16 @@ pub fn Diet.new(
   take schedule: Schedule,
   take fasts: DateSet,
   take specials: List<Special>,
+  take supplements: List<Supplement>,
 ) -> Diet {
   proved require share_no_date(specials), are_from(specials, start)
   claim result.name == old name and result.start == start and result.end == end
   claim result.schedule == old schedule and result.fasts == old fasts
-  claim result.specials == old specials
+  claim result.specials == old specials and result.supplements == old supplements
 
   var ranges = copy fasts.ranges
   for special in specials { ranges.extend(special.dates.ranges) }
-  Diet { name, start, end, schedule, fasts, specials, overridden: DateSet.of(ranges) }
+  Diet { name, start, end, schedule, fasts, specials, supplements, overridden: DateSet.of(ranges) }
 }
 
 // This depends on nothing but the diet and the date, so the printed range can't change it.

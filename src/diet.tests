@@ -8,7 +8,7 @@ fn january(day: Int) -> Date { Date.of(2027, 1, day) else panic("that's not in J
 
 fn plain_diet(start: Date, take usual: Menu) -> Diet {
   rules = Schedule.of([StandingRule { from: undated, effect: :feed(usual) }])
-  Diet.new("Pip", start, none, rules, DateSet.of([]), [])
+  Diet.new("Pip", start, none, rules, DateSet.of([]), [], [])
 }
 
 fn otter() -> Diet {
@@ -64,7 +64,8 @@ fn fast(first: Int, last: Int) -> DateRange {
 }
 
 fn Diet.add_fast(edit self, range: DateRange) {
-  self = Diet.new(@name, @start, @end, @schedule, DateSet.of(@fasts.ranges + [range]), @specials)
+  fasts = DateSet.of(@fasts.ranges + [range])
+  self = Diet.new(@name, @start, @end, @schedule, fasts, @specials, @supplements)
 }
 
 test "a fast on dates doesn't make the otter skip a fish" {
@@ -128,7 +129,7 @@ test "special meals can span the whole calendar" {
   last = Date { year: 9999, month: 12, day: 31 }
   dates = DateSet.of([DateRange { first: first.day_number(), last: last.day_number() }])
   special = Special { dates, menu: :rotation([:meal("a"), :meal("b")]) }
-  var ancient = Diet.new("Tortoise", first, last, otter().schedule, DateSet.of([]), [special])
+  var ancient = Diet.new("Tortoise", first, last, otter().schedule, DateSet.of([]), [special], [])
   expect ancient.serving_on(last) == :special("a")
   ancient.add_fast(fast(4, 4))
   expect ancient.serving_on(last) == :special("b")

@@ -5,6 +5,7 @@ import ./diet { Diet, Special, share_no_date }
 import ./mistakes { Mistake, Topic, find_mistakes }
 import ./schedule { Schedule, StandingRule, Subject, names, settle_every_day, undated }
 import ./source { Problem }
+import ./supplement { Supplement }
 import ./syntax { Rule, Section, Statement }
 import ./validity {
   has_no_overlap, has_no_repeat, is_about, is_repeat, is_valid_file, is_valid_section,
@@ -31,6 +32,10 @@ pub spec fn special_in(rule: Rule) -> Special? {
   if rule is :special(special) { special } else { none }
 }
 
+pub spec fn supplement_in(rule: Rule) -> Supplement? {
+  if rule is :add(supplement) { supplement } else { none }
+}
+
 pub spec fn has_fast_dated(statements: [Statement], day: Int) -> Bool {
   any statement in statements { statement.rule is :fast(days) and includes(days.dates, day) }
 }
@@ -49,6 +54,7 @@ pub spec fn is_diet_of(built: Diet, section: Section) -> Bool {
       statements.filter_map(each => standing_rule_in(each.rule)),
     )
     and built.specials == statements.filter_map(each => special_in(each.rule))
+    and built.supplements == statements.filter_map(each => supplement_in(each.rule))
     and every day: Int { built.has_dated_fast(day) == has_fast_dated(statements, day) }
 }
 
@@ -136,6 +142,7 @@ fn build_diet(section: Section) -> Diet {
     Schedule.of(standing_rules(section)),
     DateSet.of(dated_fasts(section.statements)),
     special_meals(section),
+    supplements(section.statements),
   )
 }
 
@@ -171,7 +178,7 @@ fn standing_rules(section: Section) -> List<StandingRule> {
     }
 
     match statement.rule {
-      :start(_) | :end(_) | :special(_) => {}
+      :start(_) | :end(_) | :special(_) | :add(_) => {}
       :change(date, effect) => rules.push(StandingRule { from: date.day_number(), effect })
       :feed(menu) => rules.push(StandingRule { from: undated, effect: :feed(menu) })
       :exception(weekdays, menu) =>
@@ -215,4 +222,15 @@ fn special_meals(section: Section) -> List<Special> {
   }
 
   specials
+}
+
+fn supplements(statements: [Statement]) -> List<Supplement> {
+  claim result == statements.filter_map(each => supplement_in(each.rule))
+
+  var found = List<Supplement>()
+  for statement in statements {
+    if statement.rule is :add(supplement) { found.push(supplement) }
+  }
+
+  found
 }

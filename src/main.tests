@@ -410,3 +410,36 @@ test "special meals that share a date print no sheet" with scenarios {
     "conflicts with line 4",
   )
 }
+
+test "a daily supplement goes with every meal, and never without one" with scenarios {
+  diet = """
+    animal Pip
+      add zinc
+      start 2027-01-04
+      feed [add water to pellets, hay]
+      on Tuesday feed shrimp
+      fast on Wednesday, Thursday, 2027-01-08
+      on 2027-01-07 feed mince
+      ADD "vitamins A, D"  # from the vet
+      end 2027-01-09
+    """
+  expect_rows(diet, 3, [
+    "  Pip  (diet starts 2027-01-04)",
+    "[ ]  Pip  add water to pellets  + zinc  + vitamins A, D",
+    "[ ]  Pip  shrimp  (Tuesday exception)  + zinc  + vitamins A, D",
+    "  Pip  FAST: serve nothing",
+    "[ ]  Pip  mince  (special meal)  + zinc  + vitamins A, D",
+    "  Pip  FAST: serve nothing",
+    "[ ]  Pip  hay  + zinc  + vitamins A, D",
+    "  Pip  (diet ended 2027-01-09)",
+  ])
+}
+
+test "a supplement with a schedule or a rotation prints no sheet" with scenarios {
+  expect_rejected_at(
+    4,
+    "feed herring\nadd calcium on Monday",
+    "a schedule is written as `on Sunday add ...`",
+  )
+  expect_rejected_at(4, "feed herring\nadd [zinc, calcium]", "a supplement is one item")
+}

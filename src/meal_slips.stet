@@ -1,22 +1,22 @@
 // Finds the slips that would feed an animal wrongly if they were served as a meal. Each function
-// takes the words of a meal that isn't in quotes.
+// takes the words of a meal or a supplement that isn't in quotes.
 import time { Date }
 import ./weekday { Weekday }
 
 const punctuation = ascii_set_where(c => c is '!'..='~' and not c.is_letter() and not c.is_digit())
 
-// Returns the right form of the first schedule in a meal. Without this, "1 rat on Sunday" would be
-// served every day, and "hay from 2027-02-01" at once.
-pub fn schedule_form(words: [Text]) -> Text? {
+// A schedule that was written inside a meal, with its date.
+pub type ScheduleSlip = on_weekday | on_date(Text) | from(Text) | end(Text)
+
+// Without this, "1 rat on Sunday" would be served every day, and "hay from 2027-02-01" at once.
+pub fn first_schedule(words: [Text]) -> ScheduleSlip? {
   for at in 1..words.size {
     word = words[at - 1].trim_chars(punctuation)
     next = words[at].trim_chars(punctuation)
-    if word.equals_no_case_ascii("on") and is_weekday(next) { return "`on Sunday feed ...`" }
-    if word.equals_no_case_ascii("on") and is_date(next) { return "`on {next} feed ...`" }
-    if word.equals_no_case_ascii("from") and is_date(next) { return "`from {next} feed ...`" }
-    if word.equals_no_case_ascii("end") and is_date(next) {
-      return "`end {next}` on a line of its own"
-    }
+    if word.equals_no_case_ascii("on") and is_weekday(next) { return :on_weekday }
+    if word.equals_no_case_ascii("on") and is_date(next) { return :on_date(next) }
+    if word.equals_no_case_ascii("from") and is_date(next) { return :from(next) }
+    if word.equals_no_case_ascii("end") and is_date(next) { return :end(next) }
   }
 
   none

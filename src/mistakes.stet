@@ -120,7 +120,7 @@ fn topics_of(rule: Rule) -> List<Topic> {
     :feed(_) => [:standing(undated, :usual_menu)]
     :exception(weekdays, _) => weekday_topics(undated, weekdays)
     :fast(days) => weekday_topics(undated, days.weekdays)
-    :special(_) => []
+    :special(_) | :add(_) => []
     :change(from, :feed(_)) => [:standing(from.day_number(), :usual_menu)]
     :change(from, effect) => weekday_topics(from.day_number(), effect.weekdays())
   }

@@ -1,10 +1,11 @@
-// Reads what follows `feed`: a meal, or a rotation in brackets.
-import ./meal_slips
+// Reads what follows `feed`, which is a meal or a rotation in brackets, and what follows `add`.
+import ./meal_slips { ScheduleSlip }
 import ./menu { Menu }
 import ./source { Problem, Source }
 import ./syntax { Keyword }
 
-const unspaced_comment_message = "put a space after # for a comment, or put the meal in quotes"
+// These are written alike, and differ only in their messages.
+type Item = meal | supplement
 
 type OpenRotation { line: Int, entries: List<Menu> = [] }
 
@@ -17,7 +18,7 @@ pub fn read_menu(edit input: Source) -> Menu {
       input.skip_line_ends()
     }
 
-    var entry = Menu.meal(read_meal(edit input, open.last()?.line))
+    var entry = Menu.meal(read_item(edit input, :meal, open.last()?.line))
     loop {
       var rotation = open.pop() else return entry
       rotation.entries.push(entry)
@@ -49,16 +50,29 @@ fn read_entry_end(edit input: Source, opened_on: Int) -> Bool {
   false
 }
 
-fn read_meal(edit input: Source, opened_on: Int?) -> Text {
-  if input.quoted() is some(meal) { return meal }
+pub fn read_supplement(edit input: Source) -> Text {
+  if input.eat("[") {
+    fail input.problem("a supplement is one item, and can't be a rotation")
+  }
+
+  text = read_item(edit input, :supplement, none)
+  if input.eat(",") {
+    fail input.problem("put each supplement on its own line, or one with a comma in quotes")
+  }
+
+  text
+}
+
+fn read_item(edit input: Source, item: Item, opened_on: Int?) -> Text {
+  if input.quoted() is some(text) { return text }
   words = input.words()
-  [first, ..] = words else fail input.problem("expected a meal")
-  if first.starts_with("#") { fail input.problem(unspaced_comment_message) }
+  [first, ..] = words else fail input.problem("expected a {item.name}")
+  if first.starts_with("#") { fail input.problem(unspaced_comment_message(item)) }
 
   // A rule that strayed into a rotation mustn't be taken for a meal.
   if Keyword.from_name(first.lower_ascii()) is some(keyword) and keyword.is_reserved {
-    var message = schedule_message(words.first_items(2))
-      else "a meal that begins with `{keyword.name}` needs quotes"
+    var message = schedule_message(item, words.first_items(2))
+      else "a {item.name} that begins with `{keyword.name}` needs quotes"
     if opened_on is some(line) {
       message += ", and a rule can't be inside the [ on line {line}"
     }
@@ -67,16 +81,32 @@ fn read_meal(edit input: Source, opened_on: Int?) -> Text {
   }
 
   // This slip comes first, since a comment's words may look like the others.
-  if meal_slips.has_comment(words) { fail input.problem(unspaced_comment_message) }
-  if schedule_message(words) is some(message) { fail input.problem(message) }
+  if meal_slips.has_comment(words) { fail input.problem(unspaced_comment_message(item)) }
+  if schedule_message(item, words) is some(message) { fail input.problem(message) }
   if meal_slips.open_mark(words) is some(mark) {
-    fail input.problem("a {mark} is left open: put the whole meal in straight double quotes")
+    fail input.problem("a {mark} is left open: put the whole {item.name} in straight double quotes")
   }
 
   words.join(" ")
 }
 
-fn schedule_message(words: [Text]) -> Text? {
-  form = try meal_slips.schedule_form(words)
-  "a schedule is written as {form}, and quotes keep this text as a meal"
+fn unspaced_comment_message(item: Item) -> Text {
+  "put a space after # for a comment, or put the {item.name} in quotes"
+}
+
+fn schedule_message(item: Item, words: [Text]) -> Text? {
+  slip = try meal_slips.first_schedule(words)
+  "a schedule is written as {right_form(item, slip)}, and quotes keep this text as a {item.name}"
+}
+
+// A supplement has no `from` or `end`, so it's shown a range of dates.
+table right_form(item: Item, slip: ScheduleSlip) -> Text {
+  :meal       | :on_weekday    => "`on Sunday feed ...`"
+  :meal       | :on_date(date) => "`on {date} feed ...`"
+  :meal       | :from(date)    => "`from {date} feed ...`"
+  :meal       | :end(date)     => "`end {date}` on a line of its own"
+  :supplement | :on_weekday    => "`on Sunday add ...`"
+  :supplement | :on_date(date) => "`on Sunday add ...` or `on {date} add ...`"
+  :supplement | :from(date)    => "`on Sunday add ...` or `on {date} to DATE add ...`"
+  :supplement | :end(date)     => "`on Sunday add ...` or `on DATE to {date} add ...`"
 }

@@ -99,3 +99,7 @@ test "a meal that begins with a schedule gets the schedule's message" {
     == "2: {message}, and a rule can't be inside the [ on line 1"
   expect problem_in(each("on", "on the bone")) == "1: a meal that begins with `on` needs quotes"
 }
+
+test "a meal may begin with `add`, even on a line of its own" {
+  expect written(parsed("[add water,\nAdd zinc\n]")) == "[<add water> <Add zinc>]"
+}

@@ -12,7 +12,7 @@ spec fn begins_after(rule: Rule, day: Int) -> Bool {
   match rule {
     :change(date, _) | :end(date) => day < date.day_number()
     :special(special) => every range in special.dates.ranges { day < range.first }
-    :start(_) | :feed(_) | :exception(_, _) | :fast(_) => false
+    :start(_) | :feed(_) | :exception(_, _) | :fast(_) | :add(_) => false
   }
 }
 

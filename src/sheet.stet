@@ -25,25 +25,35 @@ pub fn kitchen_sheet(diets: [Diet], date: Date) -> Text {
 fn weekday_title(date: Date) -> Str { Weekday.on(date.day_number()).title }
 
 fn row(animal: Diet, date: Date) -> List<Text> {
+  spec added = supplements_text(animal)
   claim result.size == 3 and result[1] == animal.name
   claim match animal.serving_on(date) {
     :not_started => result[0] == "" and result[2] == "(diet starts {animal.start})"
     :ended(last) => result[0] == "" and result[2] == "(diet ended {last})"
     :fast => result[0] == "" and result[2] == "FAST: serve nothing"
-    :special(meal) => result[0] == "[ ]" and result[2] == "{meal}  (special meal)"
-    :exception(meal) =>
-      result[0] == "[ ]" and result[2] == "{meal}  ({calendar_weekday(date).title} exception)"
-    :usual(meal) => result[0] == "[ ]" and result[2] == meal
+    :special(meal) => result[0] == "[ ]" and result[2] == "{meal}  (special meal){added}"
+    :exception(meal) => result[0] == "[ ]"
+      and result[2] == "{meal}  ({calendar_weekday(date).title} exception){added}"
+    :usual(meal) => result[0] == "[ ]" and result[2] == "{meal}{added}"
   }
 
   match animal.serving_on(date) {
     :not_started => ["", animal.name, "(diet starts {animal.start})"]
     :ended(last) => ["", animal.name, "(diet ended {last})"]
     :fast => ["", animal.name, "FAST: serve nothing"]
-    :special(meal) => ["[ ]", animal.name, "{meal}  (special meal)"]
-    :exception(meal) => ["[ ]", animal.name, "{meal}  ({weekday_title(date)} exception)"]
-    :usual(meal) => ["[ ]", animal.name, meal]
+    :special(meal) => ["[ ]", animal.name, "{meal}  (special meal){supplements_text(animal)}"]
+    :exception(meal) => [
+      "[ ]",
+      animal.name,
+      "{meal}  ({weekday_title(date)} exception){supplements_text(animal)}",
+    ]
+    :usual(meal) => ["[ ]", animal.name, "{meal}{supplements_text(animal)}"]
   }
+}
+
+// Supplements go in the food, so only a row with a meal has these.
+fn supplements_text(animal: Diet) -> Text {
+  animal.supplements.map(each => "  + {each.text}").join("")
 }
 
 spec fn is_during(section: Section, date: Date) -> Bool {

@@ -4,9 +4,10 @@ import unicode
 import ./date_set { DateRange, DateSet }
 import ./diet { Special }
 import ./menu { Menu }
-import ./parse_menu { read_menu }
+import ./parse_menu { read_menu, read_supplement }
 import ./schedule { Effect }
 import ./source { Problem, Source }
+import ./supplement { Supplement }
 import ./weekday { Weekday, Weekdays }
 
 // The words that begin a statement, and whether a meal that begins with one needs quotes.
@@ -18,6 +19,7 @@ pub table Keyword | is_reserved: Bool {
   fast            | true
   from            | false
   end             | false
+  add             | false
 }
 
 // An `animal` line, and the statements up to the next one.
@@ -32,6 +34,7 @@ pub type Rule =
   | fast(Days)
   | special(Special)
   | change(Date, Effect)
+  | add(Supplement)
 
 pub data Days { weekdays: Weekdays = Weekdays.empty(), dates: List<DateRange> = [] }
 
@@ -97,9 +100,11 @@ fn read_statement(edit input: Source, edit sections: List<Section>) {
       :fast(read_days(edit input))
     }
     some(:from) => :change(read_date(edit input), read_change(edit input))
+    some(:add) => :add(Supplement { text: read_supplement(edit input) })
     none if word == "usual" =>
       fail input.problem("`usual` needs a date, as in `from 2027-04-01 usual on Monday`")
-    none => fail input.problem("expected `animal`, `start`, `feed`, `on`, `fast`, `from` or `end`")
+    none =>
+      fail input.problem("expected `animal`, `start`, `feed`, `add`, `on`, `fast`, `from` or `end`")
   }
 
   edit section = sections.last()

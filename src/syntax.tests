@@ -43,7 +43,7 @@ test "an invisible character can't be a meal, or turn a comment, a rule or a num
 test "a malformed statement is rejected" {
   expect problem_in("\nfeed clams") == "2: expected an `animal` line before this"
   expect problem_in(each("otter Pip", "]", "#note"))
-    == "1: expected `animal`, `start`, `feed`, `on`, `fast`, `from` or `end`"
+    == "1: expected `animal`, `start`, `feed`, `add`, `on`, `fast`, `from` or `end`"
   expect problem_in("animal # Pip") == "1: expected the animal's name"
   expect problem_in("animal Lion, old") == "1: put the whole name in quotes"
   expect problem_in("animal Pip\n{each("start", "end")} {each("", "2027-02-29", "1/2/2027")}")
@@ -117,4 +117,37 @@ test "a change takes no dates after `on`" {
   change = each("on {days} feed hay", "fast on {days}", "usual on {days}")
   expect problem_in("animal Pip\nfrom 2027-02-01 {change}")
     == "2: after `on`, a change takes only weekdays"
+}
+
+test "a supplement is one item" {
+  expect problem_in("animal Pip\nadd {each("", "# zinc", "\nzinc")}") == "2: expected a supplement"
+  expect problem_in("animal Pip\nadd{each(" [zinc]", "[zinc, iron]", " [\nzinc\n]")}")
+    == "2: a supplement is one item, and can't be a rotation"
+  expect problem_in("animal Pip\nadd {each("zinc", "\"zinc\"")}, iron")
+    == "2: put each supplement on its own line, or one with a comma in quotes"
+  expect problem_in("animal Pip\nadd {each("zinc [5 g]", "\"zinc\" paste")}")
+    == "2: expected the end of the line"
+  expect problem_in("animal Pip\nadd Feed lime")
+    == "2: a supplement that begins with `feed` needs quotes"
+  expect problem_in("add zinc") == "1: expected an `animal` line before this"
+}
+
+test "a supplement's schedule is shown only the forms that `add` has" {
+  (text, dated) = each(
+    ("zinc on Monday", ""),
+    ("on Monday zinc", ""),
+    ("zinc on 2027-01-08", " or `on 2027-01-08 add ...`"),
+    ("zinc from 2027-01-08", " or `on 2027-01-08 to DATE add ...`"),
+    ("zinc end 2027-01-08", " or `on DATE to 2027-01-08 add ...`"),
+  )
+  form = "`on Sunday add ...`{dated}"
+  expect problem_in("animal Pip\nadd {text}")
+    == "2: a schedule is written as {form}, and quotes keep this text as a supplement"
+}
+
+test "a supplement can't be a change" {
+  expect problem_in("animal Pip\nfrom 2027-02-01 add zinc")
+    == "2: expected `feed`, `on`, `fast` or `usual` after the date"
+  expect problem_in("animal Pip\nfrom 2027-02-01 on Mon add zinc")
+    == "2: expected `feed`, as in `from 2027-02-01 on Sunday feed ice block`"
 }

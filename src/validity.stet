@@ -12,7 +12,7 @@ pub spec fn is_about(rule: Rule, topic: Topic) -> Bool {
     :start => rule is :start(_)
     :end => rule is :end(_)
     :standing(from, subject) => match rule {
-      :start(_) | :end(_) | :special(_) => false
+      :start(_) | :end(_) | :special(_) | :add(_) => false
       :feed(_) => from == undated and subject is :usual_menu
       :exception(weekdays, _) =>
         from == undated and subject is :weekday(weekday) and weekdays.has(weekday)
@@ -43,7 +43,7 @@ pub spec fn is_overlap(section: Section, earlier: Int, later: Int) -> Bool {
 
 pub spec fn is_early(dated: Rule, starting: Rule) -> Bool {
   starting is :start(start) and match dated {
-    :start(_) | :feed(_) | :exception(_, _) => false
+    :start(_) | :feed(_) | :exception(_, _) | :add(_) => false
     :end(date) | :change(date, _) => date < start
     :special(special) => any range in special.dates.ranges { range.first < start.day_number() }
     :fast(days) => any range in days.dates { range.first < start.day_number() }
