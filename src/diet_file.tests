@@ -140,6 +140,16 @@ const special_samples: List<Sample> = [
   },
 ]
 
+const supplement_samples: List<Sample> = [
+  start_sample,
+  monday_sample,
+  Sample { text: "on 2027-01-04 feed a", special_days: "4" },
+  Sample { text: "add zinc" },
+  Sample { text: "on Mon add zinc" },
+  Sample { text: "on 2027-01-04 add zinc" },
+  Sample { text: "on 2027-01-03 to 2027-01-04, 2026-01-12 add zinc", early: "a supplement" },
+]
+
 fn expected_problems(lines: [Sample]) -> List<Text> {
   var problems = List<Text>()
   if not lines.has(start_sample) { problems.push("1: Pip has no `start` line") }
@@ -184,6 +194,10 @@ test "every short diet gets just the messages that a reader of its lines would g
 test "so does every short diet with changes, special meals or ends" {
   check_every_file_from([], change_samples, 4)
   check_every_file_from([], special_samples, 4)
+}
+
+test "so does every short diet with supplements" {
+  check_every_file_from([], supplement_samples, 4)
 }
 
 test "a diet has at most one end, which isn't before its start" {

@@ -150,6 +150,9 @@ const every_feature = """
     from 2027-03-01 on Mon feed egg
     from 2027-03-01 fast on Tue
     on 2027-12-21, 2027-12-23 to 2027-12-24 feed [mince, cake]
+    add zinc
+    on Tue, Friday add "vitamins A, D"
+    on 2027-12-22 to 2027-12-26 add paste
     end 2027-12-25
   """
 
@@ -442,4 +445,75 @@ test "a supplement with a schedule or a rotation prints no sheet" with scenarios
     "a schedule is written as `on Sunday add ...`",
   )
   expect_rejected_at(4, "feed herring\nadd [zinc, calcium]", "a supplement is one item")
+}
+
+test "a supplement on weekdays comes after the note, and only for its own animal" with scenarios {
+  diet = """
+    animal Pip
+      start 2027-01-04
+      add 1 thiamine tablet
+      feed [[herring, smelt], clams]
+      on Friday feed shrimp
+      on Tue, Friday add 5 g calcium
+
+    animal Asha
+      start 2027-01-04
+      feed [beef, horse]
+    """
+  expect_rows(diet, 7, [
+    "[ ]  Pip   clams  + 1 thiamine tablet\n[ ]  Asha  horse",
+    "[ ]  Pip   shrimp  (Friday exception)  + 1 thiamine tablet  + 5 g calcium\n[ ]  Asha  beef",
+    "[ ]  Pip   herring  + 1 thiamine tablet\n[ ]  Asha  horse",
+  ])
+}
+
+test "a supplement on dates runs through special meals and changes" with scenarios {
+  diet = """
+    animal Pip
+      start 2027-01-04
+      feed [herring, smelt]
+      on 2027-01-05 to 2027-01-07, 2027-01-06 add probiotic paste
+      on 2027-01-06 feed mince
+      from 2027-01-07 feed [trout, clams]
+    """
+  expect_rows(diet, 4, [
+    "[ ]  Pip  herring",
+    "[ ]  Pip  smelt  + probiotic paste",
+    "[ ]  Pip  mince  (special meal)  + probiotic paste",
+    "[ ]  Pip  trout  + probiotic paste",
+    "[ ]  Pip  clams",
+  ])
+}
+
+test "each line of supplements shows once, in the order of the lines" with scenarios {
+  diet = """
+    animal Pip
+      start 2027-01-04
+      feed [add water to pellets, hay]
+      on Mon, Sun to Mon add zinc
+      ADD "vitamins A, D"  # from the vet
+      add zinc
+    """
+  expect_rows(diet, 4, [
+    "[ ]  Pip  add water to pellets  + zinc  + vitamins A, D  + zinc",
+    "[ ]  Pip  hay  + vitamins A, D  + zinc",
+  ])
+}
+
+test "a supplement that names a fasting day doesn't lift the fast" with scenarios {
+  fast = each("Monday", "2027-01-04")
+  days = each("Monday", "2027-01-04")
+  expect_rows(
+    "animal Pip\nstart 2027-01-04\nfeed [hay, bran]\nfast on {fast}\non {days} add zinc",
+    4,
+    ["  Pip  FAST: serve nothing", "[ ]  Pip  hay"],
+  )
+}
+
+test "a supplement before the start prints no sheet" with scenarios {
+  expect_rejected_at(
+    4,
+    "feed herring\non 2027-01-02 to 2027-01-06 add zinc",
+    "conflicts with line 2: Tam has a supplement before the diet starts",
+  )
 }

@@ -20,6 +20,7 @@ pub type Topic = start | end | standing(from: Since, subject: Subject)
 pub table Dated | noun: Str {
   fast          | "a fast"
   special       | "a special meal"
+  supplement    | "a supplement"
   change        | "a change"
   end           | "an end"
 }
@@ -213,6 +214,9 @@ fn dated_before(rule: Rule, start: Date) -> Dated? {
     :fast(days) if days.dates.any(range => range.first < start.day_number()) => :fast
     :special(special) if special.dates.ranges.any(range => range.first < start.day_number()) =>
       :special
+    :add(supplement)
+      if supplement.when is :dated(dates)
+        and dates.ranges.any(range => range.first < start.day_number()) => :supplement
     :change(from, _) if from < start => :change
     :end(last) if last < start => :end
     else => none

@@ -25,7 +25,7 @@ pub fn kitchen_sheet(diets: [Diet], date: Date) -> Text {
 fn weekday_title(date: Date) -> Str { Weekday.on(date.day_number()).title }
 
 fn row(animal: Diet, date: Date) -> List<Text> {
-  spec added = supplements_text(animal)
+  spec added = supplements_text(animal, date)
   claim result.size == 3 and result[1] == animal.name
   claim match animal.serving_on(date) {
     :not_started => result[0] == "" and result[2] == "(diet starts {animal.start})"
@@ -41,19 +41,24 @@ fn row(animal: Diet, date: Date) -> List<Text> {
     :not_started => ["", animal.name, "(diet starts {animal.start})"]
     :ended(last) => ["", animal.name, "(diet ended {last})"]
     :fast => ["", animal.name, "FAST: serve nothing"]
-    :special(meal) => ["[ ]", animal.name, "{meal}  (special meal){supplements_text(animal)}"]
+    :special(meal) => ["[ ]", animal.name, "{meal}  (special meal){supplements_text(animal, date)}"]
     :exception(meal) => [
       "[ ]",
       animal.name,
-      "{meal}  ({weekday_title(date)} exception){supplements_text(animal)}",
+      "{meal}  ({weekday_title(date)} exception){supplements_text(animal, date)}",
     ]
-    :usual(meal) => ["[ ]", animal.name, "{meal}{supplements_text(animal)}"]
+    :usual(meal) => ["[ ]", animal.name, "{meal}{supplements_text(animal, date)}"]
   }
 }
 
 // Supplements go in the food, so only a row with a meal has these.
-fn supplements_text(animal: Diet) -> Text {
-  animal.supplements.map(each => "  + {each.text}").join("")
+fn supplements_text(animal: Diet, date: Date) -> Text {
+  var text = ""
+  for supplement in animal.supplements {
+    if supplement.when.has(date) { text.add("  + {supplement.text}") }
+  }
+
+  text
 }
 
 spec fn is_during(section: Section, date: Date) -> Bool {

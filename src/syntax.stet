@@ -7,7 +7,7 @@ import ./menu { Menu }
 import ./parse_menu { read_menu, read_supplement }
 import ./schedule { Effect }
 import ./source { Problem, Source }
-import ./supplement { Supplement }
+import ./supplement { Supplement, When }
 import ./weekday { Weekday, Weekdays }
 
 // The words that begin a statement, and whether a meal that begins with one needs quotes.
@@ -94,13 +94,13 @@ fn read_statement(edit input: Source, edit sections: List<Section>) {
     some(:start) => :start(read_date(edit input))
     some(:end) => :end(read_date(edit input))
     some(:feed) => :feed(read_feed(edit input))
-    some(:on) => read_replacement(edit input)
+    some(:on) => read_on_line(edit input)
     some(:fast) => {
       expect_keyword(edit input, "on", "fast on Monday")
       :fast(read_days(edit input))
     }
     some(:from) => :change(read_date(edit input), read_change(edit input))
-    some(:add) => :add(Supplement { text: read_supplement(edit input) })
+    some(:add) => read_add(edit input, :daily)
     none if word == "usual" =>
       fail input.problem("`usual` needs a date, as in `from 2027-04-01 usual on Monday`")
     none =>
@@ -112,11 +112,12 @@ fn read_statement(edit input: Source, edit sections: List<Section>) {
   section.statements.push(Statement { line, rule })
 }
 
-// Reads what follows `on`: an exception for weekdays, or a special meal for dates.
-fn read_replacement(edit input: Source) -> Rule {
+// Reads what follows `on`: a supplement, an exception for weekdays, or a special meal for dates.
+fn read_on_line(edit input: Source) -> Rule {
   days = read_days(edit input)
   if days.dates.is_empty() {
-    expect_keyword(edit input, "feed", "on Sunday feed ice block")
+    if input.eat_keyword("add") { return read_add(edit input, :weekly(days.weekdays)) }
+    expect_feed(edit input, "on Sunday feed ice block")
     return :exception(days.weekdays, read_feed(edit input))
   }
 
@@ -124,8 +125,20 @@ fn read_replacement(edit input: Source) -> Rule {
     fail input.problem("put dates and weekdays on separate `on` lines")
   }
 
-  expect_keyword(edit input, "feed", "on 2027-01-20 feed mince")
-  :special(Special { dates: DateSet.of(days.dates), menu: read_feed(edit input) })
+  dates = DateSet.of(days.dates)
+  if input.eat_keyword("add") { return read_add(edit input, :dated(dates)) }
+  expect_feed(edit input, "on 2027-01-20 feed mince")
+  :special(Special { dates, menu: read_feed(edit input) })
+}
+
+fn expect_feed(edit input: Source, example: Str) {
+  if not input.eat_keyword("feed") {
+    fail input.problem("expected `feed` or `add`, as in `{example}`")
+  }
+}
+
+fn read_add(edit input: Source, take when: When) -> Rule {
+  :add(Supplement { when, text: read_supplement(edit input) })
 }
 
 // Reads what follows `from DATE`.

@@ -69,7 +69,7 @@ test "a malformed weekday rule is rejected" {
   ) == "2: expected a weekday, such as Monday or Mon"
   expect problem_in("animal Pip\nfast Monday") == "2: expected `on`, as in `fast on Monday`"
   expect problem_in("animal Pip\non Mon ice")
-    == "2: expected `feed`, as in `on Sunday feed ice block`"
+    == "2: expected `feed` or `add`, as in `on Sunday feed ice block`"
   expect problem_in("animal Pip\nfast on Mon Tue") == "2: expected the end of the line"
 }
 
@@ -93,7 +93,7 @@ test "misused dates are rejected" {
   expect problem_in("animal Pip\non {each("Mon, 2027-01-03", "2027-01-03, Mon")} feed cake")
     == "2: put dates and weekdays on separate `on` lines"
   expect problem_in("animal Pip\non 2027-01-03 cake")
-    == "2: expected `feed`, as in `on 2027-01-20 feed mince`"
+    == "2: expected `feed` or `add`, as in `on 2027-01-20 feed mince`"
 }
 
 test "a malformed change is rejected" {
@@ -150,4 +150,9 @@ test "a supplement can't be a change" {
     == "2: expected `feed`, `on`, `fast` or `usual` after the date"
   expect problem_in("animal Pip\nfrom 2027-02-01 on Mon add zinc")
     == "2: expected `feed`, as in `from 2027-02-01 on Sunday feed ice block`"
+}
+
+test "a supplement's weekdays and dates are never mixed" {
+  expect problem_in("animal Pip\non {each("Mon, 2027-01-03", "2027-01-03, Mon")} add zinc")
+    == "2: put dates and weekdays on separate `on` lines"
 }

@@ -43,9 +43,11 @@ pub spec fn is_overlap(section: Section, earlier: Int, later: Int) -> Bool {
 
 pub spec fn is_early(dated: Rule, starting: Rule) -> Bool {
   starting is :start(start) and match dated {
-    :start(_) | :feed(_) | :exception(_, _) | :add(_) => false
+    :start(_) | :feed(_) | :exception(_, _) => false
     :end(date) | :change(date, _) => date < start
     :special(special) => any range in special.dates.ranges { range.first < start.day_number() }
+    :add(supplement) => supplement.when is :dated(dates)
+      and any range in dates.ranges { range.first < start.day_number() }
     :fast(days) => any range in days.dates { range.first < start.day_number() }
   }
 }
