@@ -17,21 +17,49 @@ table Place | before: Str                       | after: Str     | line: Int | n
 }
 
 // Returns Monday's row, or the file's problems.
-fn Place.outcome(self, meal: Str) -> Text {
-  diets = diet_file.read_diets(
-    "animal Pip\nstart {monday}\n{@before}{meal}{@after}"
-  ) catch rejected {
+fn outcome_of(lines: Str) -> Text {
+  diets = diet_file.read_diets("animal Pip\nstart {monday}\n{lines}") catch rejected {
     return rejected.problems.map(problem => "{problem.line}: {problem.message}").join("\n")
   }
 
   sheet.kitchen_sheet(diets, monday).lines()[2]
 }
 
+fn Place.outcome(self, meal: Str) -> Text { outcome_of("{@before}{meal}{@after}") }
+
+// A supplement is written as a meal is, so each text is tried as one too.
+const supplement_lines: [Str; 3] = [
+  "feed hay\nadd",
+  "feed hay\non Mon add",
+  "feed hay\non 2027-01-04 add",
+]
+
+fn expect_added(typed: Str, shown: Str) {
+  for lines in supplement_lines {
+    expect outcome_of("{lines} {typed}") == "[ ]  Pip  hay  + {shown}"
+  }
+}
+
+// The forms that a supplement's dated schedule also shows are in syntax.tests.
+fn expect_not_added(typed: Str, meal_message: Str) {
+  for lines in supplement_lines {
+    problem = outcome_of("{lines} {typed}")
+    if meal_message.starts_with("a schedule") {
+      expect problem.starts_with("4: a schedule is written as `on Sunday add ...`")
+    } else {
+      expect problem == "4: {meal_message.replace("meal", "supplement")}"
+    }
+  }
+}
+
 fn expect_served(meal: Str) {
+  expect_added(meal, meal)
   for place in Place.all { expect place.outcome(meal) == "[ ]  Pip  {meal}{place.note}" }
 }
 
 fn expect_served_only_in_quotes(meal: Str, message: Str) {
+  expect_not_added(meal, message)
+  if not meal.has('"') { expect_added("\"{meal}\"", meal) }
   for place in Place.all {
     expect place.outcome(meal) == "{place.line}: {message}"
     if meal.has('"') { continue }  // Quotes can't hold a straight double quote.

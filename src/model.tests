@@ -22,6 +22,7 @@ pub data Plan {
   fasts: Ranges,
   changes: Changes,
   specials: Specials,
+  supplements: Supplements,
   is_upside_down: Bool,  // Whether the lines are written last to first.
 }
 
@@ -35,6 +36,10 @@ pub type Change =
 pub data Special { first: (Offset, Length), rest: Ranges, shape: Shape }
 pub type Specials = List<Special> where it.size <= 4
 pub type Changes = List<(Offset, Change)> where it.size <= 10
+
+// The weekdays or dates of one line may overlap.
+pub type Given = daily | weekly(WeekdayIndex, Length, WeekdayIndex) | dated(Offset, Length, Ranges)
+pub type Supplements = List<Given> where it.size <= 5
 
 // Each offset is from the diet's start.
 pub type Ranges = List<(Offset, Length)> where it.size <= 4
@@ -134,6 +139,33 @@ fn Plan.kept_specials(self) -> List<Special> {
   kept
 }
 
+// Every third line reads the same.
+fn supplement_name(index: Int) -> Text { "vitamin{index % 3}" }
+
+// Returns what comes before `add`.
+fn Given.written(self, start: Int) -> Text {
+  match self {
+    :daily => ""
+    :weekly(first, more, other) =>
+      "on {weekday_names[first]} to {weekday_names[(first + more) % 7]}, {weekday_names[other]} "
+    :dated(first, more, rest) => {
+      dates = ([(first, more)] + rest).map(
+        ((offset, length)) => "{date_at(start + offset)} to {date_at(start + offset + length)}"
+      )
+      "on {dates.join(", ")} "
+    }
+  }
+}
+
+fn Given.has(self, offset: Int, weekday: Int) -> Bool {
+  match self {
+    :daily => true
+    :weekly(first, more, other) => (weekday + 7 - first) % 7 <= more or weekday == other
+    :dated(first, more, rest) =>
+      ([(first, more)] + rest).any(((from, length)) => from <= offset <= from + length)
+  }
+}
+
 // Returns a diet file for an animal called Pip.
 pub fn Plan.file(self) -> Text {
   var lines: List<Text> = [
@@ -166,6 +198,10 @@ pub fn Plan.file(self) -> Text {
       ((offset, length)) => "{date_at(@start + offset)} to {date_at(@start + offset + length)}"
     )
     lines.push("on {dates.join(", ")} feed {bookmarked(special.shape, "special{index}").written()}")
+  }
+
+  for index, given in @supplements {
+    lines.push("{given.written(@start)}add {supplement_name(index)}")
   }
 
   if @is_upside_down { lines.reverse() }
@@ -233,8 +269,16 @@ pub fn Plan.sheets(self, last: Int) -> List<Text> {
       }
     }
 
+    var added = List<Text>()
+    for index, given in @supplements {
+      if row.starts_with("[ ]") and given.has(offset - @start, weekday) {
+        added.push("  + {supplement_name(index)}")
+      }
+    }
+
+    if @is_upside_down { added.reverse() }
     title = "Kitchen sheet for {name} {date_at(offset)}"
-    sheets.push("{title}\n{"=".repeat(title.size)}\n{row}\n")
+    sheets.push("{title}\n{"=".repeat(title.size)}\n{row}{added.join("")}\n")
   }
 
   sheets

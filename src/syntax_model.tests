@@ -6,6 +6,7 @@ import ./diet { Special }
 import ./menu { Menu }
 import ./model { Length, Offset, Shape, date_at }
 import ./schedule { Effect }
+import ./supplement { Supplement, When }
 import ./syntax { Days, Rule, Section, Statement }
 import ./weekday { Weekday, Weekdays }
 
@@ -18,8 +19,10 @@ type Line =
   | fast(Day, MoreDays)
   | special(Offset, Length, MoreDates, Shape)
   | change(Offset, Change)
+  | add(Given)
 
 type Change = feed(Shape) | exception(Span, Spans, Shape) | fast(Span, Spans) | usual(Span, Spans)
+type Given = daily | weekly(Span, Spans) | dated(Offset, Length, MoreDates)
 type Span = one(Weekday) | range(Weekday, Weekday)
 type Spans = List<Span> where it.size <= 2
 type Day = weekly(Span) | dated(Offset, Length)
@@ -108,6 +111,11 @@ fn Writer.on_weekdays(edit self, first: Span, rest: [Span]) -> Weekdays {
   @days([Day.weekly(first)] + rest.map(span => Day.weekly(span))).weekdays
 }
 
+fn Writer.on_dates(edit self, first: (Offset, Length), rest: [(Offset, Length)]) -> DateSet {
+  @word("on")
+  DateSet.of(@days(([first] + rest).map(each => Day.dated(each.0, each.1))).dates)
+}
+
 fn Writer.change(edit self, change: Change) -> Effect {
   match change {
     :feed(shape) => {
@@ -159,14 +167,23 @@ fn Writer.rule(edit self, line: Line) -> Rule? {
       :fast(@days([first] + rest))
     }
     :special(offset, length, rest, shape) => {
-      @word("on")
-      days = @days(([(offset, length)] + rest).map(each => Day.dated(each.0, each.1)))
+      dates = @on_dates((offset, length), rest)
       @word("feed")
-      :special(Special { dates: DateSet.of(days.dates), menu: @menu(shape) })
+      :special(Special { dates, menu: @menu(shape) })
     }
     :change(offset, change) => {
       @word("from")
       :change(@date(offset), @change(change))
+    }
+    :add(given) => {
+      when: When = match given {
+        :daily => :daily
+        :weekly(first, rest) => :weekly(@on_weekdays(first, rest))
+        :dated(offset, length, rest) => :dated(@on_dates((offset, length), rest))
+      }
+
+      @word("add")
+      :add(Supplement { when, text: @label() })
     }
   }
 }
