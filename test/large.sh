@@ -70,6 +70,22 @@ expect_equal "exit code for shared dates" "$code" 1
 expect_equal "shared dates" "$(grep -c 'conflicts with line 300004: ' err)" 50000
 test ! -s out
 
+# One animal with 200,000 lines of supplements on dates, and one line that has all those dates.
+awk 'BEGIN {
+  printf "animal Seal\nstart 1000-01-01\nfeed herring\non 1000-01-01"
+  for (n = 199999; n >= 0; n--) printf ", %d-05-%02d", 1000 + n / 25, 1 + n % 25
+  print " add iron"
+  for (n = 199999; n >= 0; n--) printf "on %d-05-%02d add zinc\n", 1000 + n / 25, 1 + n % 25
+}' > supplements.diet
+"$PROGRAM" supplements.diet --from 8999-01-01 --to 8999-12-31 > out
+expect_equal "supplements in a year" "$(grep -c 'herring  + iron  + zinc$' out)" 25
+expect_equal "plain meals in a year" "$(grep -c 'herring$' out)" 340
+
+# A row has room for 200,000 daily ones.
+awk 'BEGIN { for (n = 0; n < 200000; n++) print "add salt" }' >> supplements.diet
+"$PROGRAM" supplements.diet --from 8999-01-01 > out
+expect_equal "words in a row of supplements" "$(awk '/Seal/ { print NF }' out)" 400004
+
 # Rotations nest to any depth.
 awk 'BEGIN {
   printf "animal Deep\nstart 2027-01-01\nfeed "
