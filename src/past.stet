@@ -1,8 +1,9 @@
-// Proves that planning ahead leaves earlier days alone. None of this runs.
+// Proves that planning ahead leaves earlier days alone, and that supplements leave meals alone.
+// None of this runs.
 import time { Date, DayNumber }
 import ./date_set { includes }
 import ./diet { Diet, Special }
-import ./diet_file { is_diet_of, special_in, standing_rule_in }
+import ./diet_file { is_diet_of, special_in, standing_rule_in, supplement_in }
 import ./schedule { StandingRule, Subject, decides, is_in_force }
 import ./syntax { Rule, Section }
 import ./validity { has_line_about }
@@ -16,17 +17,48 @@ spec fn begins_after(rule: Rule, day: Int) -> Bool {
   }
 }
 
-// Whether `other` has each of a section's lines, apart from those that begin after `day`.
+// Whether `other` has each of a section's lines, apart from supplements and those that begin after
+// `day`.
 spec fn is_kept_in(section: Section, other: Section, day: Int) -> Bool {
   every statement in section.statements {
-    begins_after(statement.rule, day)
+    statement.rule is :add(_)
+      or begins_after(statement.rule, day)
       or any kept in other.statements { kept.rule == statement.rule }
   }
 }
 
 // The lines may be in any order, and have any numbers.
+pub spec fn have_same_meal_lines(first: Section, second: Section, day: Int) -> Bool {
+  is_kept_in(first, second, day) and is_kept_in(second, first, day)
+}
+
+// Supplements are the only lines whose order shows on a sheet.
 pub spec fn differ_only_after(first: Section, second: Section, day: Int) -> Bool {
-  first.name == second.name and is_kept_in(first, second, day) and is_kept_in(second, first, day)
+  first.name == second.name
+    and have_same_meal_lines(first, second, day)
+    and first.statements.filter_map(each => supplement_in(each.rule))
+      == second.statements.filter_map(each => supplement_in(each.rule))
+}
+
+spec fn adds_only_supplements(section: Section, other: Section) -> Bool {
+  every statement in section.statements {
+    statement.rule is :add(_) or any kept in other.statements { kept.rule == statement.rule }
+  }
+}
+
+// Adding, removing or editing supplements never changes what's served, on any date.
+pub proof fn supplements_leave_the_serving(
+  before: Section,
+  after: Section,
+  first: Diet,
+  second: Diet,
+  date: Date,
+) {
+  require is_diet_of(first, before), is_diet_of(second, after), has_line_about(before, :start)
+  require adds_only_supplements(before, after), adds_only_supplements(after, before)
+  claim first.serving_on(date) == second.serving_on(date)
+
+  later_lines_leave_the_serving(before, after, first, second, date)
 }
 
 // Whether `other` has all that matters of a diet, up to and including `last`.
@@ -54,7 +86,7 @@ pub proof fn later_lines_leave_the_serving(
   date: Date,
 ) {
   require is_diet_of(first, before), is_diet_of(second, after), has_line_about(before, :start)
-  require differ_only_after(before, after, date.day_number())
+  require have_same_meal_lines(before, after, date.day_number())
   claim first.start == second.start
   claim first.serving_on(date) == second.serving_on(date)
 
@@ -84,7 +116,7 @@ proof fn kept_lines_are_part(
   has_its_lines(other, other_built)
 }
 
-proof fn has_its_lines(section: Section, built: Diet) {
+pub proof fn has_its_lines(section: Section, built: Diet) {
   require is_diet_of(built, section)
   claim every rule in built.schedule.rules {
     any statement in section.statements { standing_rule_in(statement.rule) == rule }

@@ -6,6 +6,7 @@ import ./diet { Diet }
 import ./diet_file { has_fast_dated, is_diet_of, standing_rule_in }
 import ./past { differ_only_after }
 import ./schedule { Subject, names }
+import ./supplement { names_date }
 import ./syntax { Section }
 import ./validity { has_line_about }
 import ./weekday { Weekday, calendar_weekday }
@@ -53,6 +54,11 @@ fn row(animal: Diet, date: Date) -> List<Text> {
 
 // Supplements go in the food, so only a row with a meal has these.
 fn supplements_text(animal: Diet, date: Date) -> Text {
+  // Each line that names this date shows once, in order.
+  claim result.bytes == animal.supplements
+    .filter(each => names_date(each.when, date))
+    .flat_map(each => "  + {each.text}".bytes)
+
   var text = ""
   for supplement in animal.supplements {
     if supplement.when.has(date) { text.add("  + {supplement.text}") }
@@ -103,6 +109,13 @@ pub proof fn rows_keep_the_fasts(section: Section, animal: Diet, date: Date) {
 
   claim (row(animal, date)[0] == "[ ]")
     == (is_during(section, date) and not asks_for_fast(section, date))
+
+  // The lines decide the serving, and the serving decides the row.
+  past.has_its_lines(section, animal)
+  prove is_during(section, date) == animal.is_running(date.day_number())
+  prove if is_during(section, date) {
+    asks_for_fast(section, date) == (animal.serving_on(date) is :fast)
+  }
 }
 
 // Adding changes, special meals or an end never alters an animal's row before their first date.
