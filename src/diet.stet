@@ -188,6 +188,7 @@ fn Diet.special_servings_before(self, day: DayNumber, special: Special) -> Size 
   var servings = 0
   spec var counted_to: Int = @start.day_number()
   for at, range in special.dates.ranges {
+    // The days from the start up to `counted_to` have been counted.
     invariant @start.day_number() <= counted_to <= day
     invariant servings == @times_special_served(special, counted_to)
     invariant every done in special.dates.ranges[..at] { min(done.last + 1, day) <= counted_to }

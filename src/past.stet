@@ -90,8 +90,6 @@ pub proof fn later_lines_leave_the_serving(
   claim first.start == second.start
   claim first.serving_on(date) == second.serving_on(date)
 
-  prove has_line_about(after, :start)
-
   kept_lines_are_part(before, after, first, second, date.day_number())
 
   // The same holds the other way round, so the diets agree up to this date.
@@ -178,7 +176,6 @@ proof fn same_serving(first: Diet, second: Diet, date: Date) {
     same_special_turn(first, second, special, day, day)
   } else {
     rule = first.schedule.rule_on(day)
-    prove first.follows(rule, day) and second.schedule.rules.has(rule)
     same_rule(first, second, rule, day, day)
     same_turn(first, second, rule, day, day)
   }

@@ -133,6 +133,7 @@ pub fn Schedule.count_days(
   var count = 0, counted_to: Boundary = max(start, rule.from)
   begun = @begun_by(day)
   for at, other in begun {
+    // The days from the rule's first up to `counted_to` have been counted.
     invariant max(start, rule.from) <= counted_to <= day
     invariant count == @counted(rule, skipped, start, counted_to)
 
