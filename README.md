@@ -62,11 +62,16 @@ and 3 if the sheets can't be written.
 | `from DATE fast on WEEKDAYS` | A change that makes those weekdays fasts. |
 | `from DATE usual on WEEKDAYS` | A change that returns those weekdays to the usual menu. |
 | `end 2027-06-30` | The diet's last day, if it has one. |
+| `add SUPPLEMENT` | A supplement, which goes with every meal. |
+| `on WEEKDAYS add SUPPLEMENT` | A supplement for those weekdays. |
+| `on DATES add SUPPLEMENT` | A supplement for those dates. |
 
 - A **menu** is a meal, or a rotation: menus in `[ ]` with commas between them, taken in turn. A
   rotation may span lines.
 - A **meal** or a name is any text on one line. Put it in `"quotes"` if it has a comma or a bracket.
   A meal also needs them if it begins with `#` or with `animal`, `start`, `feed`, `on` or `fast`.
+- A **supplement** is one item, written as a meal is, with the same quotes and slips. It can't be a
+  rotation.
 - **Days** are a list of days and ranges, such as `Mon, Friday to Sunday, 2027-01-12 to 2027-01-14`.
   Only `fast on DAYS` may mix weekdays with dates.
 - A **comment** begins at a `#` that begins a word, and has a space or the line's end after it. So
@@ -75,8 +80,9 @@ and 3 if the sheets can't be written.
 **Slips.** Unless it's in straight double quotes, a meal is rejected with its line if it has:
 - **A schedule,** as in `1 rat on Sunday`: the word `on`, directly followed by a weekday (`Sunday`,
   `Sundays` or `Sun`) or a real date. Case doesn't matter, and nor does ASCII punctuation at either
-  end of those two words. Write `on Sunday feed 1 rat`. The word `from` or `end` directly before a
-  real date is a schedule too, as in `hay from 2027-02-01`. Write `from 2027-02-01 feed hay`.
+  end of those two words. Write `on Sunday feed 1 rat`, or `on 2027-01-08 feed cake`. The word
+  `from` or `end` directly before a real date is a schedule too, as in `hay from 2027-02-01`. Write
+  `from 2027-02-01 feed hay`.
 - **A mark that's left open,** as when a comma cuts `fruit (apple, pear)` in two. Each `(` and `{`
   needs a closing mark of its own. A word that begins with `'` or `‘` needs a `'` or `’` later in
   the meal.
@@ -98,7 +104,7 @@ agree, and no sheet is printed:
 - two undated rules for one weekday, or two `start`, `feed` or `end` lines
 - two changes with the same date, both for the usual menu or for one weekday
 - two lines of special meals that share a date
-- a fast, a change, a special meal or an end that's dated before the start
+- a fast, a change, a special meal, a supplement or an end that's dated before the start
 - two diets for one name
 
 If the example ended with `on Thu feed 1 chicken`, you'd see:
@@ -126,6 +132,26 @@ first date. Asha's diet might go on:
 - After the **end**, the animal's row has no box and says `(diet ended 2027-06-30)`. Lines that are
   dated after it are checked as usual, but never take effect.
 
+**Supplements.** Write a vitamin once, and not in every meal. Pip's diet might go on:
+
+```
+  add 1 thiamine tablet
+  on Tue, Sunday add 5 g calcium
+  on 2027-01-12 to 2027-01-21 add probiotic paste
+```
+
+The day's supplements go at the end of the row, after any note, in the order of their lines:
+
+    [ ]  Pip the otter  ice block + 200 g shrimp  (Sunday exception)  + 1 thiamine tablet  + 5 g calcium
+
+- They go in the food, so **there are none on a fasting day,** even if a line names that very date,
+  and none before the start or after the end. They never change which meal is served.
+- A diet may have any number of these lines, and they don't conflict. A line shows once in a row,
+  even if it names the day twice, and two lines that read the same both show.
+- There's no `from DATE add`. To give one for a while, write its range of dates.
+- `add` begins a supplement only outside a menu. After `feed`, or on any line inside `[ ]`,
+  `add water` is a meal, and needs no quotes.
+
 ## What's proved and what's tested
 
 The proofs begin at the statements that the parser returns, and end at the cells of each row and the
@@ -136,14 +162,17 @@ order of the printed sheets. These are proved for all statements and dates:
   every line that's dated before a diet's start if it has just one, all in line order.
   [src/validity.stet](src/validity.stet) defines these terms.
 - **Diets.** Each animal's diet has its own name, start, end and usual menu, and every fast,
-  exception, change and special meal that's written for it, with their days and menus. It has no
-  others.
+  exception, change, special meal and supplement that's written for it, with their days and menus.
+  It has no others.
 - **Meals.** Nothing is served on a fasting day or after the end, and from the start every other day
   has a meal. The meal comes from the rule that the precedence picks. No weekday has two rules from
   one date, and no date has two special meals. Each rotation, at every depth, begins at its first
   entry and goes on from where it was last served.
 - **Planning ahead.** If a file is accepted both with and without some changes, special meals or an
   end, an animal's row is the same in both on each day before the first of their dates.
+- **Supplements.** A row with a meal ends with each supplement that names its day, once for each
+  line, in the order of the lines. No other row has any. If two accepted files differ only in their
+  supplements, an animal gets the same meal or fast from both on every date.
 - **Weekdays.** A date's weekday is the one that the standard library's calendar gives.
 - **Rows.** A sheet has a row for each animal, in the file's order, with its name and what it's
   served that day. From the start to any end, a fast's row says `FAST: serve nothing` and has no
@@ -161,10 +190,10 @@ These are only tested:
 - **Parsing,** which includes syntax errors, each statement's line number, and the weekdays' names.
   Generated statements are written in many styles and read back, and damaged files are tried.
 - **Finding slips in meals.** Each kind is tried in many forms, with and without quotes, in the
-  usual menu, exceptions, changes and special meals.
+  usual menu, exceptions, changes, special meals and supplements.
 - **The rest of a rejection:** the words for what's wrong, how often a line is reported, that it's
   set against the first line that it clashes with, and printing it all. They're compared with a
-  plain model's for every diet of up to four or five lines, drawn from each of three sets of
+  plain model's for every diet of up to four or five lines, drawn from each of four sets of
   samples.
 - **Which names count as the same.** Names are typed in many ways, and compared.
 - **Lining up the columns,** which the standard library does.
