@@ -140,9 +140,10 @@ first date. Asha's diet might go on:
   on 2027-01-12 to 2027-01-21 add probiotic paste
 ```
 
-The day's supplements go at the end of the row, after any note, in the order of their lines:
+The day's supplements go at the end of the row, after any note, in the order of their lines. This is
+Tuesday 2027-01-12:
 
-    [ ]  Pip the otter  ice block + 200 g shrimp  (Sunday exception)  + 1 thiamine tablet  + 5 g calcium
+    [ ]  Pip the otter  300 g herring  + 1 thiamine tablet  + 5 g calcium  + probiotic paste
 
 - They go in the food, so **there are none on a fasting day,** even if a line names that very date,
   and none before the start or after the end. They never change which meal is served.
