@@ -155,41 +155,42 @@ Tuesday 2027-01-12:
 
 ## What's proved and what's tested
 
-The proofs begin at the statements that the parser returns, and end at the cells of each row and the
-order of the printed sheets. These are proved for all statements and dates:
+The proofs begin once the file's text has been read as rules, and end at the words in each row and
+the order of the sheets. Reading the text is only tested, so they don't show that a line is taken as
+you meant it. These are proved for all rules and dates:
 - **Rejections.** A file whose syntax is right is accepted just when it has an animal, each animal
   has a `start` and a `feed` line, and nothing conflicts. Each conflict that's reported is between
-  the two lines that it names. Every line that conflicts with an earlier one is reported, and so is
-  every line that's dated before a diet's start if it has just one, all in line order.
+  the two lines that it names. Every line that conflicts with an earlier one is reported. If a diet
+  has just one `start` line, so is every line that's dated before it. The reports are in line order.
   [src/validity.stet](src/validity.stet) defines these terms.
 - **Diets.** Each animal's diet has its own name, start, end and usual menu, and every fast,
   exception, change, special meal and supplement that's written for it, with their days and menus.
   It has no others.
-- **Meals.** Nothing is served on a fasting day or after the end, and from the start every other day
-  has a meal. The meal comes from the rule that the precedence picks. No weekday has two rules from
-  one date, and no date has two special meals. Each rotation, at every depth, begins at its first
-  entry and goes on from where it was last served.
-- **Planning ahead.** If a file is accepted both with and without some changes, special meals or an
-  end, an animal's row is the same in both on each day before the first of their dates.
+- **Meals.** From the start to any end, each day that isn't a fast has a meal. Nothing is served on
+  a fast, before the start or after the end. The meal comes from the rule that the precedence picks.
+  No weekday has two rules from one date, and no date has two special meals. Each rotation, at every
+  depth, begins at its first entry and goes on from where it was last served.
+- **Planning ahead.** Adding changes, special meals or an end leaves an animal's row as it was on
+  each day before the first of their dates, if the file is accepted with and without them.
 - **Supplements.** A row with a meal ends with each supplement that names its day, once for each
   line, in the order of the lines. No other row has any. If two accepted files differ only in their
   supplements, an animal gets the same meal or fast from both on every date.
 - **Weekdays.** A date's weekday is the one that the standard library's calendar gives.
 - **Rows.** A sheet has a row for each animal, in the file's order, with its name and what it's
   served that day. From the start to any end, a fast's row says `FAST: serve nothing` and has no
-  box, and every other day's has a box and the meal. After the end, it has no box and says when that
-  was.
+  box, and any other row has a box and the meal. Before the start or after the end, the row has no
+  box and says when the diet starts or ended.
 - **Printing.** Unless writing fails, each date in the range gets its sheet once, in order, and that
   sheet depends only on the diets and the date. A rejected file prints no sheet, and exits with 1. A
-  range that's given in order isn't refused, all that's read of the file is parsed, and a run whose
-  sheets can't be written doesn't exit with 0.
+  range isn't refused if `--from` is on or before `--to`. A run whose sheets can't be written
+  doesn't exit with 0.
 
 The proofs say nothing about a run that panics or runs out of memory. Indexes and arithmetic that
 aren't proved safe are checked at run time.
 
 These are only tested:
-- **Parsing,** which includes syntax errors, each statement's line number, and the weekdays' names.
-  Generated statements are written in many styles and read back, and damaged files are tried.
+- **Reading the text as rules,** which includes syntax errors, line numbers, and the weekdays'
+  names. Generated rules are written in many styles and read back, and damaged files are tried.
 - **Finding slips in meals.** Each kind is tried in many forms, with and without quotes, in the
   usual menu, exceptions, changes, special meals and supplements.
 - **The rest of a rejection:** the words for what's wrong, how often a line is reported, that it's
@@ -198,7 +199,7 @@ These are only tested:
   samples.
 - **Which names count as the same.** Names are typed in many ways, and compared.
 - **Lining up the columns,** which the standard library does.
-- **The command line,** finding today's date, reading the file, and the other exit codes.
+- **The command line,** finding today's date, loading the file, and the other exit codes.
 
 Whole sheets, over different ranges, are also compared with a plain day-by-day model, and very large
 files are run through the built tool.
