@@ -517,3 +517,31 @@ test "a supplement before the start prints no sheet" with scenarios {
     "conflicts with line 2: Tam has a supplement before the diet starts",
   )
 }
+
+test "a fast's row says which doses weren't given" with scenarios {
+  diet = """
+    animal Asha
+      start 2027-01-04
+      feed [beef, horse]
+      fast on Monday, Thursday
+      fast on 2027-01-06
+      on 2027-01-07 feed mince
+      add thiamine
+      on Mon, Thu add calcium
+      on 2027-01-04 to 2027-01-11, 2027-01-06 add antibiotic
+      fast on 2027-01-08
+      end 2027-01-07
+
+    animal Pip
+      start 2027-01-04
+      feed herring
+    """
+  pip = "\n[ ]  Pip   herring"
+  expect_rows(diet, 4, [
+    "     Asha  FAST: serve nothing  (not given: calcium)  (not given: antibiotic){pip}",
+    "[ ]  Asha  beef  + thiamine  + antibiotic{pip}",
+    "     Asha  FAST: serve nothing  (not given: antibiotic){pip}",
+    "[ ]  Asha  mince  (special meal)  + thiamine  + calcium  + antibiotic{pip}",
+    "     Asha  (diet ended 2027-01-07){pip}",
+  ])
+}
