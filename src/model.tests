@@ -271,8 +271,10 @@ pub fn Plan.sheets(self, last: Int) -> List<Text> {
 
     var added = List<Text>()
     for index, given in @supplements {
-      if row.starts_with("[ ]") and given.has(offset - @start, weekday) {
-        added.push("  + {supplement_name(index)}")
+      if not given.has(offset - @start, weekday) { continue }
+      if row.starts_with("[ ]") { added.push("  + {supplement_name(index)}") }
+      if row.contains("FAST") and given.written(@start).starts_with("on ") {
+        added.push("  (not given: {supplement_name(index)})")
       }
     }
 

@@ -3,7 +3,7 @@ import time { Date }
 import unicode
 import ./date_set { includes }
 import ./diet { Diet }
-import ./diet_file { has_fast_dated, is_diet_of, standing_rule_in }
+import ./diet_file { has_fast_dated, is_diet_of, standing_rule_in, supplement_in }
 import ./past { differ_only_after }
 import ./schedule { Subject, names }
 import ./supplement { names_date }
@@ -116,6 +116,26 @@ pub proof fn rows_keep_the_fasts(section: Section, animal: Diet, date: Date) {
   prove if is_during(section, date) {
     asks_for_fast(section, date) == (animal.serving_on(date) is :fast)
   }
+}
+
+// No dose is lost without a word. Each `on ... add` line shows once on every day of the diet that
+// it names: given with a meal, or not given on a fast.
+pub proof fn rows_show_every_dose(section: Section, animal: Diet, date: Date) {
+  require is_diet_of(animal, section), has_line_about(section, :start), is_during(section, date)
+
+  spec lines = section.statements.filter_map(each => supplement_in(each.rule))
+  spec given =
+    lines.filter(each => names_date(each.when, date)).flat_map(each => "  + {each.text}".bytes)
+  spec missed = lines
+    .filter(each => each.when is not :daily and names_date(each.when, date))
+    .flat_map(each => "  (not given: {each.text})".bytes)
+  claim if asks_for_fast(section, date) {
+    row(animal, date)[2].bytes == "FAST: serve nothing".bytes + missed
+  } else {
+    row(animal, date)[2].bytes.ends_with(given)
+  }
+
+  rows_keep_the_fasts(section, animal, date)
 }
 
 // Adding changes, special meals or an end never alters an animal's row before their first date.
