@@ -1,9 +1,7 @@
 # Notes
 
 ## Open questions
-- Should a supplement ever be given on a fasting day? `add` alone is daily, but supplements go in
-  the food, and rule 1 says that nothing is served on a fast. So a fast's row shows none, even one
-  that names that very date, and the dose isn't made up later.
+None.
 
 ## Rules that must always hold
 1. Nothing is served on a fasting day, not even a supplement. That's a dated fast, or a weekly fast
@@ -25,7 +23,9 @@
 10. A supplement never changes which meal an animal gets, on that day or any other.
 11. A file that was accepted before there were supplements prints the same sheets.
 12. A row with a meal ends with each supplement that names its day, once for each line, in the order
-    of the lines. No other row has any.
+    of the lines. No other row gives any.
+13. From the start to any end, each `on ... add` line shows exactly once on every day that it names:
+    given with a meal, or not given on a fast.
 
 ## Other rules
 - A sheet lists every animal, in the file's order, even one whose diet hasn't started.

@@ -145,8 +145,11 @@ Tuesday 2027-01-12:
 
     [ ]  Pip the otter  300 g herring  + 1 thiamine tablet  + 5 g calcium  + probiotic paste
 
-- They go in the food, so **there are none on a fasting day,** even if a line names that very date,
+- They go in the food, so **none is given on a fasting day,** even if a line names that very date,
   and none before the start or after the end. They never change which meal is served.
+- **A fast's row says what was missed,** as in `FAST: serve nothing  (not given: antibiotic)`. Each
+  `on ... add` line that names the day gets one such note, in the order of the lines, and a plain
+  `add` gets none. The row still has no box, and the dose isn't made up later.
 - A diet may have any number of these lines, and they don't conflict. A line shows once in a row,
   even if it names the day twice, and two lines that read the same both show.
 - There's no `from DATE add`. To give one for a while, write its range of dates.
@@ -173,8 +176,11 @@ you meant it. These are proved for all rules and dates:
 - **Planning ahead.** Adding changes, special meals or an end leaves an animal's row as it was on
   each day before the first of their dates, if the file is accepted with and without them.
 - **Supplements.** A row with a meal ends with each supplement that names its day, once for each
-  line, in the order of the lines. No other row has any. If two accepted files differ only in their
-  supplements, an animal gets the same meal or fast from both on every date.
+  line, in the order of the lines. A fast's row has a `(not given: ...)` note for each `on ... add`
+  line that names its day, in that order, and no others. So from the start to any end, each such
+  line shows exactly once on every day that it names. No other row shows a supplement. If two
+  accepted files differ only in their supplements, an animal gets the same meal or fast from both on
+  every date.
 - **Weekdays.** A date's weekday is the one that the standard library's calendar gives.
 - **Rows.** A sheet has a row for each animal, in the file's order, with its name and what it's
   served that day. From the start to any end, a fast's row says `FAST: serve nothing` and has no

@@ -506,7 +506,7 @@ test "a supplement that names a fasting day doesn't lift the fast" with scenario
   expect_rows(
     "animal Pip\nstart 2027-01-04\nfeed [hay, bran]\nfast on {fast}\non {days} add zinc",
     4,
-    ["  Pip  FAST: serve nothing", "[ ]  Pip  hay"],
+    ["  Pip  FAST: serve nothing  (not given: zinc)", "[ ]  Pip  hay"],
   )
 }
 

@@ -31,7 +31,7 @@ fn row(animal: Diet, date: Date) -> List<Text> {
   claim match animal.serving_on(date) {
     :not_started => result[0] == "" and result[2] == "(diet starts {animal.start})"
     :ended(last) => result[0] == "" and result[2] == "(diet ended {last})"
-    :fast => result[0] == "" and result[2] == "FAST: serve nothing"
+    :fast => result[0] == "" and result[2] == "FAST: serve nothing{missed_text(animal, date)}"
     :special(meal) => result[0] == "[ ]" and result[2] == "{meal}  (special meal){added}"
     :exception(meal) => result[0] == "[ ]"
       and result[2] == "{meal}  ({calendar_weekday(date).title} exception){added}"
@@ -41,7 +41,7 @@ fn row(animal: Diet, date: Date) -> List<Text> {
   match animal.serving_on(date) {
     :not_started => ["", animal.name, "(diet starts {animal.start})"]
     :ended(last) => ["", animal.name, "(diet ended {last})"]
-    :fast => ["", animal.name, "FAST: serve nothing"]
+    :fast => ["", animal.name, "FAST: serve nothing{missed_text(animal, date)}"]
     :special(meal) => ["[ ]", animal.name, "{meal}  (special meal){supplements_text(animal, date)}"]
     :exception(meal) => [
       "[ ]",
@@ -62,6 +62,23 @@ fn supplements_text(animal: Diet, date: Date) -> Text {
   var text = ""
   for supplement in animal.supplements {
     if supplement.when.has(date) { text.add("  + {supplement.text}") }
+  }
+
+  text
+}
+
+// The notes in a fast's row. A plain `add` goes with each meal, so a fast doesn't miss it.
+fn missed_text(animal: Diet, date: Date) -> Text {
+  claim result.bytes
+    == animal.supplements
+      .filter(each => each.when is not :daily and names_date(each.when, date))
+      .flat_map(each => "  (not given: {each.text})".bytes)
+
+  var text = ""
+  for supplement in animal.supplements {
+    if supplement.when is not :daily and supplement.when.has(date) {
+      text.add("  (not given: {supplement.text})")
+    }
   }
 
   text
@@ -104,7 +121,7 @@ spec fn asks_for_fast(section: Section, date: Date) -> Bool {
 pub proof fn rows_keep_the_fasts(section: Section, animal: Diet, date: Date) {
   require is_diet_of(animal, section), has_line_about(section, :start)
   claim if is_during(section, date) and asks_for_fast(section, date) {
-    row(animal, date)[0] == "" and row(animal, date)[2] == "FAST: serve nothing"
+    row(animal, date)[0] == "" and row(animal, date)[2].starts_with("FAST: serve nothing")
   }
 
   claim (row(animal, date)[0] == "[ ]")
