@@ -545,3 +545,15 @@ test "a fast's row says which doses weren't given" with scenarios {
     "     Asha  (diet ended 2027-01-07){pip}",
   ])
 }
+
+test "a date that's written with its weekday doesn't become a weekly fast" with scenarios {
+  (days, date) = each(
+    ("Tuesday, 2027-01-05", "2027-01-05"),
+    ("2027-01-13 to 2027-01-15, Tue to Thu", "2027-01-13"),
+  )
+  expect_rejected_at(
+    4,
+    "feed herring\nfast on {days}",
+    "a date is written without its weekday, as in `fast on {date}`",
+  )
+}
