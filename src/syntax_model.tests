@@ -6,6 +6,7 @@ import ./diet { Special }
 import ./menu { Menu }
 import ./model { Length, Offset, Shape, date_at }
 import ./schedule { Effect }
+import ./source { Problem }
 import ./supplement { Supplement, When }
 import ./syntax { Days, Rule, Section, Statement }
 import ./weekday { Weekday, Weekdays }
@@ -188,6 +189,24 @@ fn Writer.rule(edit self, line: Line) -> Rule? {
   }
 }
 
+// The dates that a reader could take one of the line's weekdays to belong to.
+fn unclear_dates(days: Days) -> List<Date> {
+  days.dates
+    .map(range => Date.from_day_number(range.first))
+    .filter(date => days.weekdays.has(Weekday.all[date.weekday() - 1]))
+}
+
+fn Writer.problem(self) -> Problem? {
+  _ = syntax.parse(@text) catch problem { return problem }
+  none
+}
+
+fn Writer.expect_rejected_for(self, date: Date) {
+  message = "a date is written without its weekday, as in `fast on {date}`, "
+    + "and a weekly fast goes on its own line"
+  expect @problem() == Problem { line: @line(), message }
+}
+
 test "each statement is read as written, for its own animal and with its own line" (
   style: Style,
   lines: List<(Line, Style)>,
@@ -197,11 +216,29 @@ test "each statement is read as written, for its own animal and with its own lin
     writer.style = line_style
     writer.text += line_style.gap.text
     line = writer.line()
+    line_start = writer.text.size
     match writer.rule(written) {
+      some(:fast(days)) if unclear_dates(days) is [date, ..] => {
+        writer.expect_rejected_for(date)
+        writer.text.truncate(line_start)  // This lets the other lines be read.
+      }
       some(rule) => sections[sections.size - 1].statements.push(Statement { line, rule })
       none => sections.push(Section { line, name: writer.label() })
     }
   }
 
   expect syntax.parse(writer.text) == sections
+}
+
+test "a fast is rejected just when it names a date and that date's weekday" (
+  style: Style,
+  first: Day,
+  rest: List<Day>,
+) {
+  var writer = Writer { text: "animal Pip\nfast on ", style }
+  days = writer.days([first] + rest)
+  match unclear_dates(days).first() {
+    some(date) => writer.expect_rejected_for(date)
+    none => expect syntax.parse(writer.text)[0].statements[0].rule == :fast(days)
+  }
 }
