@@ -19,13 +19,18 @@ None.
 8. Adding a change, a special meal or an end never alters the sheet for a day before its first date,
    if the file is still accepted.
 9. A file that was accepted before there were changes, special meals and ends prints the same
-   sheets, unless a meal has `from` or `end` directly before a date.
+   sheets, unless a meal has `from` or `end` directly before a date, or rule 14 rejects it.
 10. A supplement never changes which meal an animal gets, on that day or any other.
-11. A file that was accepted before there were supplements prints the same sheets.
+11. A file that was accepted before there were supplements prints the same sheets, unless rule 14
+    rejects it.
 12. A row with a meal ends with each supplement that names its day, once for each line, in the order
     of the lines. No other row gives any.
 13. From the start to any end, each `on ... add` line shows exactly once on every day that it names:
     given with a meal, or not given on a fast.
+14. These slips are syntax errors, even in a file that was once accepted:
+    - a `fast on` line that names both a date and its weekday
+15. A file that was accepted before rules 13 and 14, and has none of those slips, prints the same
+    sheets, apart from the notes of what wasn't given.
 
 ## Other rules
 - A sheet lists every animal, in the file's order, even one whose diet hasn't started.
@@ -33,7 +38,9 @@ None.
 - Two names are the same animal if they differ only in case, in how an accent or a space was typed,
   or in invisible characters. Case follows Unicode's default rules, which don't pair Turkish İ with
   i.
-- Fasts on dates may overlap each other and weekly fasts, since they agree.
+- Fasts on dates may overlap each other and another line's weekly fasts, since they agree.
+- If a fast names the weekdays of several of its dates, the message shows the first that's written,
+  which needn't be the earliest.
 - Two lines that conflict are rejected even if they agree, or are dated after the end.
 - A change that's dated on the start replaces an undated line, and doesn't conflict with it.
 - Each exception line has its own rotation, which its weekdays share.

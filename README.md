@@ -73,7 +73,9 @@ and 3 if the sheets can't be written.
 - A **supplement** is one item, written as a meal is, with the same quotes and slips. It can't be a
   rotation.
 - **Days** are a list of days and ranges, such as `Mon, Friday to Sunday, 2027-01-12 to 2027-01-14`.
-  Only `fast on DAYS` may mix weekdays with dates.
+  Only `fast on DAYS` may mix weekdays with dates. It's rejected if one of its dates, or the first
+  date of a range, falls on a weekday that the same line names, as in `fast on Tuesday, 2027-01-05`.
+  Write `fast on 2027-01-05` for the one day, and put a weekly fast on its own line.
 - A **comment** begins at a `#` that begins a word, and has a space or the line's end after it. So
   `pellet #5` is a meal. Indentation doesn't matter, and nor does a keyword's or a weekday's case.
 

@@ -259,3 +259,8 @@ test "a line of special meals before the start is reported once" {
   expect problems_in("{pip}on 2027-02-01, 2026-01-12, 2027-01-03 to 2027-01-05 feed a")
     == ["4: conflicts with line 2: Pip has a special meal before the diet starts"]
 }
+
+test "a fast on a date may fall on a weekly fast that has its own line" {
+  weekly = each("fast on Tuesday", "from 2027-01-05 fast on Tuesday")
+  expect problems_in("{pip}{weekly}\nfast on 2027-01-05\nfast on Monday, 2027-01-08").is_empty()
+}

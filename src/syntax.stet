@@ -97,7 +97,7 @@ fn read_statement(edit input: Source, edit sections: List<Section>) {
     some(:on) => read_on_line(edit input)
     some(:fast) => {
       expect_keyword(edit input, "on", "fast on Monday")
-      :fast(read_days(edit input))
+      :fast(read_fasting_days(edit input))
     }
     some(:from) => :change(read_date(edit input), read_change(edit input))
     some(:add) => read_add(edit input, :daily)
@@ -110,6 +110,20 @@ fn read_statement(edit input: Source, edit sections: List<Section>) {
   edit section = sections.last()
     else fail Problem { line, message: "expected an `animal` line before this" }
   section.statements.push(Statement { line, rule })
+}
+
+// Without this, "fast on Tuesday, 2027-01-05", meant as one day, would make every Tuesday a fast.
+fn read_fasting_days(edit input: Source) -> Days {
+  days = read_days(edit input)
+  if days.dates.first_where(each => days.weekdays.has(Weekday.on(each.first))) is some(range) {
+    date = Date.from_day_number(range.first)
+    fail input.problem(
+      "a date is written without its weekday, as in `fast on {date}`, "
+        + "and a weekly fast goes on its own line"
+    )
+  }
+
+  days
 }
 
 // Reads what follows `on`: a supplement, an exception for weekdays, or a special meal for dates.
