@@ -557,3 +557,11 @@ test "a date that's written with its weekday doesn't become a weekly fast" with 
     "a date is written without its weekday, as in `fast on {date}`",
   )
 }
+
+test "a supplement inside a rotation isn't served as a day's food" with scenarios {
+  expect_rejected_at(
+    6,
+    "feed [\n  herring,\n  smelt,\n  add 1 thiamine tablet\n]",
+    "a supplement goes outside the brackets, and quotes keep this text as a meal",
+  )
+}
