@@ -100,6 +100,21 @@ test "a meal that begins with a schedule gets the schedule's message" {
   expect problem_in(each("on", "on the bone")) == "1: a meal that begins with `on` needs quotes"
 }
 
-test "a meal may begin with `add`, even on a line of its own" {
-  expect written(parsed("[add water,\nAdd zinc\n]")) == "[<add water> <Add zinc>]"
+test "a meal may begin with `add`, but needs quotes to begin a line" {
+  meal = each("add", "Add zinc", "ADD 1 tablet")
+  (before, after) = each(("[", "]"), ("[hay,", ",\n]"), ("[[hay], [", "]]"), ("[hay\n,", "\n]"))
+  expected = parsed("{before}\"{meal}\"{after}")
+  for gap in ["", " ", "\t"] { expect parsed("{before}{gap}{meal}{after}") == expected }
+  for gap in ["\n", "\r\n\t", " # a, [\n\n\u{a0}"] {
+    line = "{before}{gap}".count("\n") + 1
+    expect problem_in("{before}{gap}{meal}{after}")
+      == "{line}: a supplement goes outside the brackets, and quotes keep this text as a meal"
+    expect parsed("{before}{gap}\"{meal}\"{after}") == expected
+  }
+}
+
+test "a line that only resembles a supplement is a meal" {
+  expect written(parsed("add water")) == "<add water>"
+  expect written(parsed("[\nadder,\nadd-in mix,\nhay add ice,\n[add water], Add zinc\n]"))
+    == "[<adder> <add-in mix> <hay add ice> [<add water>] <Add zinc>]"
 }

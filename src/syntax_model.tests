@@ -242,3 +242,21 @@ test "a fast is rejected just when it names a date and that date's weekday" (
     none => expect syntax.parse(writer.text)[0].statements[0].rule == :fast(days)
   }
 }
+
+test "no statement that strays onto a line inside a rotation is served as a meal" (
+  style: Style,
+  earlier: Shape?,
+  stray: Line,
+) {
+  var writer = Writer { text: "animal Pip\nfeed [", style }
+  if earlier is some(shape) {
+    _ = writer.menu(shape)
+    writer.text += ","
+  }
+
+  writer.text += style.gap.text
+  line = writer.line()
+  if writer.rule(stray) is none { _ = writer.label() }
+  writer.text += "\n]"
+  expect writer.problem()?.line == line
+}
