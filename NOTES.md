@@ -29,6 +29,7 @@ None.
     given with a meal, or not given on a fast.
 14. These slips are syntax errors, even in a file that was once accepted:
     - a `fast on` line that names both a date and its weekday
+    - a line inside `[ ]` that begins with the word `add`
 15. A file that was accepted before rules 13 and 14, and has none of those slips, prints the same
     sheets, apart from the notes of what wasn't given.
 

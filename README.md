@@ -155,8 +155,9 @@ Tuesday 2027-01-12:
 - A diet may have any number of these lines, and they don't conflict. A line shows once in a row,
   even if it names the day twice, and two lines that read the same both show.
 - There's no `from DATE add`. To give one for a while, write its range of dates.
-- `add` begins a supplement only outside a menu. After `feed`, or on any line inside `[ ]`,
-  `add water` is a meal, and needs no quotes.
+- `add` begins a supplement only outside a menu. Inside `[ ]`, a line that begins with the word
+  `add`, in any case, is rejected. Move it outside the brackets, or put it in quotes if it's a meal.
+  After `feed`, a `[` or a comma on the same line, `add water` is a meal, and needs no quotes.
 
 ## What's proved and what's tested
 

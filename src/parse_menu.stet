@@ -65,6 +65,7 @@ pub fn read_supplement(edit input: Source) -> Text {
 
 fn read_item(edit input: Source, item: Item, opened_on: Int?) -> Text {
   if input.quoted() is some(text) { return text }
+  begins_line = input.is_at_line_start()
   words = input.words()
   [first, ..] = words else fail input.problem("expected a {item.name}")
   if first.starts_with("#") { fail input.problem(unspaced_comment_message(item)) }
@@ -78,6 +79,13 @@ fn read_item(edit input: Source, item: Item, opened_on: Int?) -> Text {
     }
 
     fail input.problem(message)
+  }
+
+  // Nor must a supplement, though a meal may begin with `add` later in a line.
+  if opened_on is not none and begins_line and first.equals_no_case_ascii("add") {
+    fail input.problem(
+      "a supplement goes outside the brackets, and quotes keep this text as a meal"
+    )
   }
 
   // This slip comes first, since a comment's words may look like the others.

@@ -6,17 +6,23 @@ import unicode
 pub data Problem { line: Int, message: Text }
 
 // A position in the file. Between calls it's never at a space or a comment.
-pub type Source { input: scan.Scanner, pub readonly line: Int }
+pub type Source {
+  input: scan.Scanner,
+  pub readonly line: Int,
+  line_start: Size = 0,  // The offset where this line's indentation ends.
+}
 
 pub fn Source.new(text: Str) -> Source {
   var source = Source { input: scan.new(text), line: 1 }
-  source.skip_spaces()
+  source.skip_indentation()
   source
 }
 
 pub fn Source.problem(self, take message: Text) -> Problem { Problem { line: @line, message } }
 
 pub fn Source.is_at_end(self) -> Bool { @input.is_at_end() }
+
+pub fn Source.is_at_line_start(self) -> Bool { @input.offset() == @line_start }
 
 pub fn Source.is_at_line_end(self) -> Bool { @input.peek() is none | some('\n') }
 
@@ -35,11 +41,16 @@ fn Source.skip_spaces(edit self) {
   if @is_at_comment() { _ = @input.eat_until('\n') }
 }
 
+fn Source.skip_indentation(edit self) {
+  @skip_spaces()
+  @line_start = @input.offset()
+}
+
 // Moves to the next line that has something on it, if this one has nothing left.
 pub fn Source.skip_line_ends(edit self) {
   while @input.eat("\n") {
     @line += 1
-    @skip_spaces()
+    @skip_indentation()
   }
 }
 
