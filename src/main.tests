@@ -565,3 +565,13 @@ test "a supplement inside a rotation isn't served as a day's food" with scenario
     "a supplement goes outside the brackets, and quotes keep this text as a meal",
   )
 }
+
+test "a meal isn't cut in two after an inch mark or an inner quotation" with scenarios {
+  menu = each(
+    `[“6" smelt, thawed”, clams]`,
+    "[“Mazuri “Aqua” gel, thawed”, clams]",
+    "[«pâté “Félix”, tiède», foin]",
+    "“beef “lean",
+  )
+  expect_rejected_at(3, "feed {menu}", "a quotation mark is left open")
+}
