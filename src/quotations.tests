@@ -1,0 +1,84 @@
+// A double quotation is printed whole or rejected, whatever is inside it. These tests write
+// quotations from the outside in, so they know where each one ends without pairing any marks.
+import time { Date }
+import ./diet_file
+import ./sheet
+
+const monday = Date { year: 2027, month: 1, day: 4 }
+
+const open_message =
+  "a quotation mark is left open: put straight \"quotes\" around the whole name or meal"
+
+// Returns Monday's row, or the file's problems.
+fn outcome(name: Str, lines: Str) -> Text {
+  diets = diet_file.read_diets("animal {name}\nstart {monday}\n{lines}") catch rejected {
+    return rejected.problems.map(problem => "{problem.line}: {problem.message}").join("\n")
+  }
+
+  sheet.kitchen_sheet(diets, monday).lines()[2]
+}
+
+fn expect_whole(text: Str) {
+  expect outcome(text, "feed hay") == "[ ]  {text}  hay"
+  expect outcome("Pip", "feed [{text}, hay]") == "[ ]  Pip  {text}"
+  expect outcome("Pip", "feed hay\nadd {text}") == "[ ]  Pip  hay  + {text}"
+}
+
+fn expect_left_open(text: Str) {
+  expect outcome(text, "feed hay") == "1: {open_message}"
+  expect outcome("Pip", "feed [{text}, hay]") == "3: {open_message}"
+  expect outcome("Pip", "feed hay\nadd {text}") == "4: {open_message}"
+}
+
+table Mark    | text: Str {
+  straight    | "\""
+  left        | "“"
+  right       | "”"
+  low         | "„"
+  left_angle  | "«"
+  right_angle | "»"
+}
+
+data Quotation { opening: Mark, first: Part, rest: Parts, closing: Mark }
+type Part = word | number | inches | quotation(Quotation)
+type Parts = List<Part> where it.size <= 3
+
+fn Quotation.written(self) -> Text {
+  is_straight = @opening is :straight
+  inside = ([@first] + @rest)
+    .map(part => match part {
+      :word => "pâté"
+      :number => "5"
+      :inches => if is_straight { "6 inch" } else { "6\" smelt" }
+      :quotation(inner) => inner.written()
+    })
+    .join(" ")
+  would_be_inches = inside.ends_with("5") and @closing is :straight and not is_straight
+  "{@opening.text}{inside}{if would_be_inches { "kg" } else { "" }}{@closing.text}"
+}
+
+test "a quotation is printed whole, and is rejected if it's cut anywhere" (quotation: Quotation) {
+  text = quotation.written()
+  for at, byte in text.bytes {
+    if byte != ' ' { continue }
+    for cut in [",", " #", "], ["] { expect_left_open("gel {text[..at]}{cut}{text[at..]}") }
+  }
+
+  expect_whole("gel {text}")
+}
+
+test "each mark at the front of a word needs a closing mark of its own" {
+  expect_left_open(each("““beef”", "«“Félix” pâté", "“a “b” c", "a” “b", "“a “b »", "“6"))
+  expect_whole(each("““beef””", "«“Félix” pâté»", "“a “b” c”", "“a””", "“a “b ”»"))
+}
+
+test "a straight mark after a digit closes only a straight quotation, if that's the innermost" {
+  digit = each("6", "٦", "６")
+  expect_left_open(each("“Diet {digit}\"", "gel \"big “{digit}\" smelt”"))
+  expect_whole(each("gel \"Diet {digit}\"", "“Diet {digit}”", "“gel \"Diet {digit}\" mix”"))
+}
+
+test "a mark in a word with no letter or digit closes a quotation, or else opens one at its front" {
+  expect_whole(each("« pâté » tiède", "« pâté ».", "« pâté “Félix” »", "“🐟”", "“” hay", "hay -»"))
+  expect_left_open(each("« pâté, tiède »", "hay »", "“🐟, thawed”", "« pâté “Félix”"))
+}
