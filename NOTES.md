@@ -1,7 +1,11 @@
 # Notes
 
 ## Open questions
-None.
+The ticket's rule for quotations, taken at its word, still lets these be cut at the comma. They were
+accepted before, so rule 15 keeps them.
+- Should a mark after other punctuation count as at the front of its word? In
+  `[“Mazuri (“Aqua”) gel, thawed”]`, the mark after `(` closes the outer quotation.
+- Should a fraction count as a digit? In `[“½" smelt, thawed”]`, the inch mark closes the quotation.
 
 ## Rules that must always hold
 1. Nothing is served on a fasting day, not even a supplement. That's a dated fast, or a weekly fast
@@ -30,6 +34,7 @@ None.
 14. These slips are syntax errors, even in a file that was once accepted:
     - a `fast on` line that names both a date and its weekday
     - a line inside `[ ]` that begins with the word `add`
+    - a name, a meal or a supplement in which a double quotation has no closing mark of its own
 15. A file that was accepted before rules 13 and 14, and has none of those slips, prints the same
     sheets, apart from the notes of what wasn't given.
 
@@ -49,7 +54,10 @@ None.
 - A comma between two digits of any script is rejected outside quotes, so that `1,5 kg` can't become
   two meals.
 - Only straight quotes around a whole name or meal quote it. Any other double quotation mark is
-  text, but one that begins a word is rejected unless it's closed before that name or meal ends.
+  text, and is printed.
+- A mark is at the front of a word if only double quotation marks come before it. A mark can close
+  only the innermost open quotation, so `gel "big “6" smelt”` is rejected.
+- For quotations, letters and digits may be of any script, but a fraction such as `½` is neither.
 - Quotes can't hold a straight double quote, so a meal that needs them has to write inches another
   way, such as `2”`.
 - Names aren't checked for slips.

@@ -92,8 +92,18 @@ and 3 if the sheets can't be written.
   digit from 0 to 9 comes directly after that `#`.
 
 Any other text is served as it's written, such as `beef on the bone`, `end cuts`, `a) hay` and
-`goat's milk`. [NOTES.md](NOTES.md) has the finer points of syntax, such as hidden characters and
-double quotes.
+`goat's milk`. [NOTES.md](NOTES.md) has the finer points of syntax, such as hidden characters.
+
+**Double quotation marks.** Only straight quotes around a whole name, meal or supplement let it hold
+a comma. Any other quotation has to be closed before that text ends, so `[“beef, lean”, horse]` is
+rejected with `a quotation mark is left open`.
+- The marks are the straight `"`, and `“`, `”`, `„`, `«` and `»`.
+- Each mark at the front of a word opens a quotation, and needs its own closing mark, which may be
+  of any kind. So `“Mazuri “Aqua” gel”` is a meal, and `“beef “lean` is rejected.
+- A straight `"` directly after a digit closes only a quotation that a straight `"` opened. So it
+  means inches in `“6" smelt”`, and closes the quotation in `gel "Diet 5"`.
+- In a word with no letter or digit, as in `« pâté »`, a mark closes a quotation if one is open.
+  Otherwise it opens one if it begins that word.
 
 **A rotation moves on only when it's served.** That includes the outermost one, which waits out
 fasts, exceptions and special meals, and a rotation in any other line. Above, Pip's trout was due on

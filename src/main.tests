@@ -575,3 +575,30 @@ test "a meal isn't cut in two after an inch mark or an inner quotation" with sce
   )
   expect_rejected_at(3, "feed {menu}", "a quotation mark is left open")
 }
+
+test "lines that only resemble an open quotation, a stray supplement or a fast's slip are accepted"
+    with scenarios {
+  diet = """
+    animal Pip
+      start 2027-01-04
+      feed [
+        “6" smelt”, “Mazuri “Aqua” gel”, « pâté » tiède,
+        "add water", add ice, gel "Diet 5",
+      ]
+
+    animal Tam
+      start 2027-01-04
+      feed hay
+      fast on Tuesday, 2027-01-04 to 2027-01-06, 2027-01-08
+      fast on 2027-01-05
+      add zinc
+    """
+  expect_rows(diet, 4, [
+    "[ ]  Pip  “6\" smelt”\n     Tam  FAST: serve nothing",
+    "[ ]  Pip  “Mazuri “Aqua” gel”\n     Tam  FAST: serve nothing",
+    "[ ]  Pip  « pâté » tiède\n     Tam  FAST: serve nothing",
+    "[ ]  Pip  add water\n[ ]  Tam  hay  + zinc",
+    "[ ]  Pip  add ice\n     Tam  FAST: serve nothing",
+    "[ ]  Pip  gel \"Diet 5\"\n[ ]  Tam  hay  + zinc",
+  ])
+}

@@ -104,18 +104,31 @@ pub fn Source.words(edit self) -> List<Text> {
   words
 }
 
-// Without this, [“beef, lean”] would be a rotation of two meals. Only a mark that begins a word
-// opens a quotation, since one after a number means inches.
+// Without this, [“beef, lean”] would be a rotation of two meals. Languages point their marks in
+// different ways, so it's a mark's place in its word that says whether it opens or closes.
 fn leaves_quote_open(words: [Text]) -> Bool {
-  var is_open = false
+  var open = List<Char>()  // The innermost quotation's mark is last.
   for word in words {
-    for at, c in word.char_list() {
-      if c is '"' | '“' | '”' | '„' | '«' | '»' { is_open = not is_open and at == 0 }
+    has_text = word.chars.any(c => unicode.is_letter(c) or unicode.is_digit(c))
+    chars = word.char_list()
+    var is_front = true
+    for at, c in chars {
+      if not is_double_quote(c) {
+        is_front = false
+        continue
+      }
+
+      // A mark that stands apart, as in « pâté », could be at either end of a quotation.
+      opens = if has_text { is_front } else { at == 0 and open.is_empty() }
+      may_be_inches = c == '"' and at > 0 and unicode.is_digit(chars[at - 1])
+      if opens { open.push(c) } else if not may_be_inches or open.last() == '"' { _ = open.pop() }
     }
   }
 
-  is_open
+  not open.is_empty()
 }
+
+fn is_double_quote(c: Char) -> Bool { c is '"' | '“' | '”' | '„' | '«' | '»' }
 
 // Returns what's between a pair of quotes, or none if no quote comes next.
 pub fn Source.quoted(edit self) -> Text? {
