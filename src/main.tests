@@ -602,3 +602,7 @@ test "lines that only resemble an open quotation, a stray supplement or a fast's
     "[ ]  Pip  gel \"Diet 5\"\n[ ]  Tam  hay  + zinc",
   ])
 }
+
+test "a meal isn't cut in two inside full-width quotation marks" with scenarios {
+  expect_rejected_at(3, "feed [\u{ff02}beef, lean\u{ff02}, horse]", "a quotation mark is left open")
+}
