@@ -1,6 +1,7 @@
 // A double quotation is printed whole or rejected, whatever is inside it. These tests write
 // quotations from the outside in, so they know where each one ends without pairing any marks.
 import time { Date }
+import unicode
 import ./diet_file
 import ./sheet
 
@@ -30,13 +31,19 @@ fn expect_left_open(text: Str) {
   expect outcome("Pip", "feed hay\nadd {text}") == "4: {open_message}"
 }
 
-table Mark    | text: Str {
-  straight    | "\""
-  left        | "“"
-  right       | "”"
-  low         | "„"
-  left_angle  | "«"
-  right_angle | "»"
+table Mark      | text: Str {
+  straight      | "\""
+  left          | "“"
+  right         | "”"
+  low           | "„"
+  left_angle    | "«"
+  right_angle   | "»"
+  full_width    | "\u{ff02}"
+  high_reversed | "\u{201f}"
+  low_reversed  | "\u{2e42}"
+  left_prime    | "\u{301d}"
+  right_prime   | "\u{301e}"
+  low_prime     | "\u{301f}"
 }
 
 data Quotation { opening: Mark, first: Part, rest: Parts, closing: Mark }
@@ -81,4 +88,22 @@ test "a straight mark after a digit closes only a straight quotation, if that's 
 test "a mark in a word with no letter or digit closes a quotation, or else opens one at its front" {
   expect_whole(each("« pâté » tiède", "« pâté ».", "« pâté “Félix” »", "“🐟”", "“” hay", "hay -»"))
   expect_left_open(each("« pâté, tiède »", "hay »", "“🐟, thawed”", "« pâté “Félix”"))
+}
+
+// Unicode's other quotation marks, which are single ones and corner brackets.
+const other_marks = "'‘’‚‛‹›＇「」『』﹁﹂﹃﹄｢｣"
+
+test "a character opens a quotation just when Unicode counts it as a double quotation mark" {
+  ranges = unicode.property_ranges("Quotation_Mark") else panic("that's a Unicode property")
+  for code in 0..0x20000 {
+    c = Char.of(u32(code)) else continue
+    is_mark = ranges.chunks(2).any(range => range[0] <= code <= range[1])
+    if is_mark and not other_marks.contains("{c}") {
+      expect_left_open("gel {c}beef, lean{c}")
+      expect_whole("gel {c}Diet 5{c}")
+      if c != '"' { expect_whole("{c}6\" smelt” “Diet 5{c}") }
+    } else {
+      expect outcome("Pip", "feed gel {c}beef") != "3: {open_message}"
+    }
+  }
 }
