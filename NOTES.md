@@ -34,7 +34,8 @@ accepted before, so rule 15 keeps them.
 14. These slips are syntax errors, even in a file that was once accepted:
     - a `fast on` line that names both a date and its weekday
     - a line inside `[ ]` that begins with the word `add`
-    - a name, a meal or a supplement in which a double quotation has no closing mark of its own
+    - a name, a meal or a supplement in which a double quotation has no closing mark of its own,
+      with any of the marks that README.md lists
 15. A file that was accepted before rules 13 and 14, and has none of those slips, prints the same
     sheets, apart from the notes of what wasn't given.
 

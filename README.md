@@ -97,7 +97,8 @@ Any other text is served as it's written, such as `beef on the bone`, `end cuts`
 **Double quotation marks.** Only straight quotes around a whole name, meal or supplement let it hold
 a comma. Any other quotation has to be closed before that text ends, so `[“beef, lean”, horse]` is
 rejected with `a quotation mark is left open`.
-- The marks are the straight `"`, and `“`, `”`, `„`, `«` and `»`.
+- The marks are the straight `"`, and these, which all count as curly: `“`, `”`, `„`, `«`, `»`,
+  `＂` (U+FF02), `‟` (U+201F), `⹂` (U+2E42) and `〝〞〟` (U+301D to U+301F).
 - Each mark at the front of a word opens a quotation, and needs its own closing mark, which may be
   of any kind. So `“Mazuri “Aqua” gel”` is a meal, and `“beef “lean` is rejected.
 - A straight `"` directly after a digit closes only a quotation that a straight `"` opened. So it

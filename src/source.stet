@@ -128,7 +128,11 @@ fn leaves_quote_open(words: [Text]) -> Bool {
   not open.is_empty()
 }
 
-fn is_double_quote(c: Char) -> Bool { c is '"' | '“' | '”' | '„' | '«' | '»' }
+// The last six are the full-width mark, two reversed ones and the three double primes.
+fn is_double_quote(c: Char) -> Bool {
+  c is '"' | '“' | '”' | '„' | '«' | '»'
+    or c is '\u{ff02}' | '\u{201f}' | '\u{2e42}' | '\u{301d}'..='\u{301f}'
+}
 
 // Returns what's between a pair of quotes, or none if no quote comes next.
 pub fn Source.quoted(edit self) -> Text? {
