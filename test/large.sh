@@ -110,3 +110,25 @@ code=0
 expect_equal "exit code for a slip" "$code" 1
 expect_equal "the slip" "$(cut -d : -f 1-3 err)" "long.diet:3: a ( is left open"
 test ! -s out
+
+# A fast's row has room for 200,000 doses that weren't given.
+awk 'BEGIN {
+  print "animal Lion\nstart 2027-01-04\nfeed beef\nfast on Mon"
+  for (n = 0; n < 200000; n++) print "on Mon add zinc\nadd salt"
+}' > missed.diet
+"$PROGRAM" missed.diet --from 2027-01-04 > out
+expect_equal "words in a fast's row" "$(awk '/Lion/ { print NF }' out)" 600004
+
+# Quotations nest to any depth.
+awk 'BEGIN {
+  printf "animal Quoted\nstart 2027-01-01\nfeed hay"
+  for (n = 0; n < 500000; n++) printf " “6\""
+  for (n = 1; n < 500000; n++) printf " gel”"
+}' > quoted.diet
+code=0
+"$PROGRAM" quoted.diet > out 2> err || code=$?
+expect_equal "exit code for an open quotation" "$code" 1
+expect_equal "its message" "$(cut -d : -f 1-3 err)" "quoted.diet:3: a quotation mark is left open"
+printf '”' >> quoted.diet
+"$PROGRAM" quoted.diet --from 2027-01-01 > out
+expect_equal "words in a row of quotations" "$(awk '/Quoted/ { print NF }' out)" 1000003
