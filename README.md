@@ -170,6 +170,14 @@ Tuesday 2027-01-12:
   `add`, in any case, is rejected. Move it outside the brackets, or put it in quotes if it's a meal.
   After `feed`, a `[` or a comma on the same line, `add water` is a meal, and needs no quotes.
 
+**Limits.** These give no warning:
+- Other words for a schedule, as in `add antibiotic until 2027-01-05`, are only text, so that's
+  given daily.
+- A rotation can't hold a fast, and `"fast"` is just a meal.
+- `Mazuri # 5663` has a comment, so it serves only `Mazuri`.
+- An apostrophe closes a single quote, and a curly inch mark closes a double one. So
+  `['goat's milk, warm']` and `[“6” smelt, thawed”]` are each two meals.
+
 ## What's proved and what's tested
 
 The proofs begin once the file's text has been read as rules, and end at the words in each row and
@@ -197,9 +205,9 @@ you meant it. These are proved for all rules and dates:
   every date.
 - **Weekdays.** A date's weekday is the one that the standard library's calendar gives.
 - **Rows.** A sheet has a row for each animal, in the file's order, with its name and what it's
-  served that day. From the start to any end, a fast's row says `FAST: serve nothing` and has no
-  box, and any other row has a box and the meal. Before the start or after the end, the row has no
-  box and says when the diet starts or ended.
+  served that day. From the start to any end, a fast's row says `FAST: serve nothing` before any
+  notes and has no box, and any other row has a box and the meal. Before the start or after the end,
+  the row has no box and says when the diet starts or ended.
 - **Printing.** Unless writing fails, each date in the range gets its sheet once, in order, and that
   sheet depends only on the diets and the date. A rejected file prints no sheet, and exits with 1. A
   range isn't refused if `--from` is on or before `--to`. A run whose sheets can't be written
@@ -213,6 +221,9 @@ These are only tested:
   names. Generated rules are written in many styles and read back, and damaged files are tried.
 - **Finding slips in meals.** Each kind is tried in many forms, with and without quotes, in the
   usual menu, exceptions, changes, special meals and supplements.
+- **Finding the other slips.** Generated quotations are cut at each space, every kind of line is
+  tried inside a rotation, and fasts are tried with generated lists of weekdays and dates. The
+  double quotation marks are compared with Unicode's list.
 - **The rest of a rejection:** the words for what's wrong, how often a line is reported, that it's
   set against the first line that it clashes with, and printing it all. They're compared with a
   plain model's for every diet of up to four or five lines, drawn from each of four sets of

@@ -606,3 +606,16 @@ test "lines that only resemble an open quotation, a stray supplement or a fast's
 test "a meal isn't cut in two inside full-width quotation marks" with scenarios {
   expect_rejected_at(3, "feed [\u{ff02}beef, lean\u{ff02}, horse]", "a quotation mark is left open")
 }
+
+test "the limits that README.md gives are read as it says" with scenarios {
+  diet = """
+    animal Pip
+      start 2027-01-04
+      add antibiotic until 2027-01-05
+      feed ["fast", 'goat's milk, warm', “6” smelt, thawed”, Mazuri # 5663
+      ]
+    """
+  meals: List<Str> = ["fast", "'goat's milk", "warm'", "“6” smelt", "thawed”", "Mazuri"]
+  rows = meals.map(meal => "[ ]  Pip  {meal}  + antibiotic until 2027-01-05")
+  expect_rows(diet, 4, rows.map(row => row[..]))
+}
