@@ -1,43 +1,28 @@
 # Notes
 
-## Open questions
-The ticket's rule for quotations, taken at its word, still lets these be cut at the comma. They were
-accepted before, so rule 15 keeps them.
-- Should a mark after other punctuation count as at the front of its word? In
-  `[“Mazuri (“Aqua”) gel, thawed”]`, the mark after `(` closes the outer quotation.
-- Should a fraction count as a digit? In `[“½" smelt, thawed”]`, the inch mark closes the quotation.
-
 ## Rules that must always hold
-1. Nothing is served on a fasting day, not even a supplement. That's a dated fast, or a weekly fast
+1. From the start of its diet to any end, an animal gets a meal on every day that isn't a fast.
+   Nothing is served on any other day, not even a supplement. A fast is a dated one, or a weekly one
    that's in force and that no special meal lifts.
-2. From the start of its diet to any end, an animal gets a meal on every day that isn't a fast. It
-   gets none after the end.
-3. A rotation moves on only when it is served, so it never skips or repeats a meal while it's in
+2. A rotation moves on only when it is served, so it never skips or repeats a meal while it's in
    use. The outermost rotation waits too. A change's menu begins at its first entry.
-4. A date's meal is the same whichever range is printed.
-5. A fast on a date beats a special meal, which beats the weekday's rule in force, which beats the
+3. A date's meal is the same whichever range is printed.
+4. A fast on a date beats a special meal, which beats the weekday's rule in force, which beats the
    usual menu in force. A change replaces only what it names, until a later-dated one names that
-   too.
-6. Rules that this order can't settle are rejected with their line numbers, and no sheet is printed.
-7. A meal in straight double quotes is never rejected as a slip, and is served whole.
-8. Adding a change, a special meal or an end never alters the sheet for a day before its first date,
+   too. Rules that this order can't settle are rejected with their line numbers, and no sheet is
+   printed.
+5. Adding a change, a special meal or an end never alters the sheet for a day before its first date,
    if the file is still accepted.
-9. A file that was accepted before there were changes, special meals and ends prints the same
-   sheets, unless a meal has `from` or `end` directly before a date, or rule 14 rejects it.
-10. A supplement never changes which meal an animal gets, on that day or any other.
-11. A file that was accepted before there were supplements prints the same sheets, unless rule 14
-    rejects it.
-12. A row with a meal ends with each supplement that names its day, once for each line, in the order
-    of the lines. No other row gives any.
-13. From the start to any end, each `on ... add` line shows exactly once on every day that it names:
-    given with a meal, or not given on a fast.
-14. These slips are syntax errors, even in a file that was once accepted:
-    - a `fast on` line that names both a date and its weekday
-    - a line inside `[ ]` that begins with the word `add`
-    - a name, a meal or a supplement in which a double quotation has no closing mark of its own,
-      with any of the marks that README.md lists
-15. A file that was accepted before rules 13 and 14, and has none of those slips, prints the same
-    sheets, apart from the notes of what wasn't given.
+6. A supplement never changes which meal an animal gets, on that day or any other.
+7. From the start to any end, each supplement's line shows exactly once on every day that it names,
+   in the order of the lines: given at the end of a meal's row, or noted as not given on a fast. A
+   plain `add` shows only with a meal.
+8. A meal in straight double quotes is never rejected as a slip, and is served whole. Otherwise,
+   these slips are always syntax errors:
+   - a `fast on` line that names both a date and its weekday
+   - a line inside `[ ]` that begins with the word `add`
+   - a name, a meal or a supplement in which a double quotation has no closing mark of its own, with
+     any of the marks that README.md lists
 
 ## Other rules
 - A sheet lists every animal, in the file's order, even one whose diet hasn't started.

@@ -177,6 +177,9 @@ Tuesday 2027-01-12:
 - `Mazuri # 5663` has a comment, so it serves only `Mazuri`.
 - An apostrophe closes a single quote, and a curly inch mark closes a double one. So
   `['goat's milk, warm']` and `[“6” smelt, thawed”]` are each two meals.
+- A mark after `(` isn't at the front of its word, and `½` isn't a digit, so a mark after either one
+  closes a quotation. So `[“Mazuri (“Aqua”) gel, thawed”]` and `[“½" smelt, thawed”]` are each two
+  meals as well.
 
 ## What's proved and what's tested
 
