@@ -52,6 +52,58 @@ test "a sheet points out fasts and exceptions" with scenarios {
   })
 }
 
+test "a file from Windows, with ## comments, is printed across a leap day" with scenarios {
+  diet = """
+    \u{feff}## Otters
+    animal Pip
+      start 2028-02-27
+      feed [[herring, smelt], clams] ## no crab, ever
+
+    animal Kit
+      start 2028-02-29
+      feed [mince, egg]
+
+    """
+  sheets = """
+    Kitchen sheet for Monday 2028-02-28
+    ===================================
+    [ ]  Pip  clams
+         Kit  (diet starts 2028-02-29)
+
+    Kitchen sheet for Tuesday 2028-02-29
+    ====================================
+    [ ]  Pip  smelt
+    [ ]  Kit  mince
+
+    Kitchen sheet for Wednesday 2028-03-01
+    ======================================
+    [ ]  Pip  clams
+    [ ]  Kit  egg
+
+    """
+  with_file(diet.replace("\n", "\r\n"), () => {
+    expect run_command("zoo --from 2028-02-28 --to 2028-03-01") == CommandResult { stdout: sheets }
+  })
+}
+
+test "every rotation has kept its place ten years after the start" with scenarios {
+  diet = """
+    animal Pip
+      start 2027-01-04
+      feed [[[herring, sprat], smelt, trout], clams]
+      on Sunday feed [ice, egg, shrimp]
+      fast on Monday
+    """
+  expect_rows(diet, "2037-01-02", [
+    "[ ]  Pip  trout",
+    "[ ]  Pip  clams",
+    "[ ]  Pip  shrimp  (Sunday exception)",
+    "  Pip  FAST: serve nothing",
+    "[ ]  Pip  sprat",
+    "[ ]  Pip  clams",
+  ])
+}
+
 test "a tab in quotes is a space on the sheet" with scenarios {
   with_file("animal \"Lion,\told\"\nstart 2027-01-04\nfeed \"1,5\tkg beef\"", () => {
     expect run_command("zoo --from 2027-01-04").stdout.lines()[2] == "[ ]  Lion, old  1,5 kg beef"
@@ -75,6 +127,25 @@ test "a rejected file prints its problems, and no sheet" with scenarios {
     """
   with_file("{zoo}\nfeed oats\nanimal Bo\nfeed hay", () => {
     expect run_command("zoo --from 2027-01-04") == CommandResult { exit_code: 1, stderr }
+  })
+}
+
+test "a second diet, a missing start or two rules for a weekday prints no sheet" with scenarios {
+  pip = "animal Pip\nstart 2027-01-04\nfeed herring\n"
+  (diet, problem) = each(
+    (
+      "{pip}animal PIP\nstart 2027-01-04\nfeed clams",
+      "4: conflicts with line 1: PIP has two diets",
+    ),
+    (pip.replace("start 2027-01-04\n", ""), "1: Pip has no `start` line"),
+    (
+      "{pip}on Sat to Mon feed ice\nfast on Sunday",
+      "5: conflicts with line 4: Pip has two rules for Sunday",
+    ),
+  )
+  with_file(diet, () => {
+    expect run_command("zoo --from 2027-01-04")
+      == CommandResult { exit_code: 1, stderr: "zoo:{problem}\n" }
   })
 }
 
@@ -223,20 +294,15 @@ test "a comment with no space after its # isn't served" with scenarios {
   expect_rejected_at(3, "feed [hay #no oats, bran]")
 }
 
-// Expects a rotation, as it's typed, to serve these meals on one day after another.
-fn expect_sheets(name: Str, typed: Str, meals: [Str]) {
-  first = time.Date { year: 2027, month: 1, day: 4 }
-  var sheets = List<Text>(), last = first
-  for offset, meal in meals {
-    last = time.Date.from_day_number(first.day_number() + offset)
-    title = "Kitchen sheet for {weekday_names[offset]} {last}"
-    sheets.push("{title}\n{"=".repeat(title.size)}\n[ ]  {name}  {meal}\n")
-  }
+test "a meal isn't cut in two at a comma between digits" with scenarios {
+  expect_rejected_at(3, "feed [1,5 kg herring, clams]", "a comma between digits")
+}
 
-  with_file("animal {name}\nstart {first}\nfeed [{typed}]  # on Sunday (see the vet\n", () => {
-    expect run_command("zoo --from {first} --to {last}")
-      == CommandResult { stdout: sheets.join("\n") }
-  })
+// Expects a rotation, as it's typed, to serve these meals on one day after another.
+fn expect_rotation(name: Str, typed: Str, meals: [Str]) {
+  diet = "animal {name}\nstart 2027-01-04\nfeed [{typed}]  # on Sunday (see the vet\n"
+  rows = meals.map(meal => "[ ]  {name}  {meal}")
+  expect_rows(diet, "2027-01-04", rows.map(row => row[..]))
 }
 
 test "meals that only resemble slips are served as they're written" with scenarios {
@@ -249,16 +315,16 @@ test "meals that only resemble slips are served as they're written" with scenari
     "'Gala' apples",
     "pellet #5",
   ]
-  expect_sheets("Bear #A12", meals.join(", "), meals)
+  expect_rotation("Bear #A12", meals.join(", "), meals)
 }
 
 test "quotes keep a slip as a meal" with scenarios {
   meals: List<Str> = ["1 rat on Sunday", "fruit (apple, pear)", "'beef", "hay #no oats, bran"]
-  expect_sheets("Bo the bear", meals.map(meal => "\"{meal}\"").join(", "), meals)
+  expect_rotation("Bo the bear", meals.map(meal => "\"{meal}\"").join(", "), meals)
 }
 
 test "a name may hold what would be a slip in a meal" with scenarios {
-  expect_sheets("'Bo #A12 \{cub (born on Sunday", "hay", ["hay"])
+  expect_rotation("'Bo #A12 \{cub (born on Sunday", "hay", ["hay"])
 }
 
 test "an animal's row says when its diet ended, even on a later fast" with scenarios {
@@ -279,18 +345,18 @@ test "an animal's row says when its diet ended, even on a later fast" with scena
   })
 }
 
-// Expects these rows on the sheets from a day in January 2027, whose 4th is a Monday.
-fn expect_rows(diet: Str, first: Int, rows: [Str]) {
-  var sheets = List<Text>()
-  for offset, body in rows {
-    day = first + offset
-    title = "Kitchen sheet for {weekday_names[(day + 3) % 7]} 2027-01-{day.zero_pad(2)}"
+// Expects the command to print a sheet with each of these bodies, from a date such as "2027-01-04".
+fn expect_rows(diet: Str, from: Str, bodies: [Str]) {
+  first = time.Date.parse(from) else panic("that's not a date")
+  var sheets = List<Text>(), last = first
+  for offset, body in bodies {
+    last = time.Date.from_day_number(first.day_number() + offset)
+    title = "Kitchen sheet for {weekday_names[last.weekday() - 1]} {last}"
     sheets.push("{title}\n{"=".repeat(title.size)}\n{body}\n")
   }
 
-  last = first + rows.size - 1
   with_file(diet, () => {
-    expect run_command("zoo --from 2027-01-{first.zero_pad(2)} --to 2027-01-{last.zero_pad(2)}")
+    expect run_command("zoo --from {first} --to {last}")
       == CommandResult { stdout: sheets.join("\n") }
   })
 }
@@ -304,7 +370,7 @@ test "a change replaces only what it names" with scenarios {
       on Sunday feed [ice block, shrimp]
       from 2027-01-11 fast on Tuesday, Friday
     """
-  expect_rows(diet, 8, [
+  expect_rows(diet, "2027-01-08", [
     "[ ]  Pip the otter  trout",
     "[ ]  Pip the otter  clams",
     "[ ]  Pip the otter  ice block  (Sunday exception)",
@@ -330,7 +396,7 @@ test "an exception that keeps some of its weekdays carries on" with scenarios {
       from 2027-01-11 on Saturday feed [ribs, liver]
       from 2027-01-11 usual on Monday
     """
-  expect_rows(diet, 14, [
+  expect_rows(diet, "2027-01-14", [
     "[ ]  Asha the lion  beef",
     "[ ]  Asha the lion  rat  (Friday exception)",
     "[ ]  Asha the lion  ribs  (Saturday exception)",
@@ -365,7 +431,7 @@ test "a special meal beats a weekday's rule, but not a dated fast" with scenario
       on 2027-01-11, 2027-01-06 to 2027-01-09, 2027-01-07 feed [mince, [porridge, soft fish]]
       fast on 2027-01-08
     """
-  expect_rows(diet, 5, [
+  expect_rows(diet, "2027-01-05", [
     "[ ]  Bo the bear  carrots",
     "[ ]  Bo the bear  mince  (special meal)",
     "[ ]  Bo the bear  porridge  (special meal)",
@@ -395,7 +461,7 @@ test "nothing takes effect after the end, and a change restarts a menu that read
       FROM 2027-01-04 feed [bran, figs]
       from 2027-01-07 feed [bran, figs]
     """
-  expect_rows(diet, 4, [
+  expect_rows(diet, "2027-01-04", [
     "[ ]  Kit the fox    end cuts\n[ ]  Tam the tapir  bran",
     "[ ]  Kit the fox    from the freezer\n[ ]  Tam the tapir  figs",
     "[ ]  Kit the fox    usual mix\n[ ]  Tam the tapir  bran",
@@ -426,7 +492,7 @@ test "a daily supplement goes with every meal, and never without one" with scena
       ADD "vitamins A, D"  # from the vet
       end 2027-01-09
     """
-  expect_rows(diet, 3, [
+  expect_rows(diet, "2027-01-03", [
     "  Pip  (diet starts 2027-01-04)",
     "[ ]  Pip  add water to pellets  + zinc  + vitamins A, D",
     "[ ]  Pip  shrimp  (Tuesday exception)  + zinc  + vitamins A, D",
@@ -460,7 +526,7 @@ test "a supplement on weekdays comes after the note, and only for its own animal
       start 2027-01-04
       feed [beef, horse]
     """
-  expect_rows(diet, 7, [
+  expect_rows(diet, "2027-01-07", [
     "[ ]  Pip   clams  + 1 thiamine tablet\n[ ]  Asha  horse",
     "[ ]  Pip   shrimp  (Friday exception)  + 1 thiamine tablet  + 5 g calcium\n[ ]  Asha  beef",
     "[ ]  Pip   herring  + 1 thiamine tablet\n[ ]  Asha  horse",
@@ -476,7 +542,7 @@ test "a supplement on dates runs through special meals and changes" with scenari
       on 2027-01-06 feed mince
       from 2027-01-07 feed [trout, clams]
     """
-  expect_rows(diet, 4, [
+  expect_rows(diet, "2027-01-04", [
     "[ ]  Pip  herring",
     "[ ]  Pip  smelt  + probiotic paste",
     "[ ]  Pip  mince  (special meal)  + probiotic paste",
@@ -494,7 +560,7 @@ test "each line of supplements shows once, in the order of the lines" with scena
       ADD "vitamins A, D"  # from the vet
       add zinc
     """
-  expect_rows(diet, 4, [
+  expect_rows(diet, "2027-01-04", [
     "[ ]  Pip  add water to pellets  + zinc  + vitamins A, D  + zinc",
     "[ ]  Pip  hay  + vitamins A, D  + zinc",
   ])
@@ -505,7 +571,7 @@ test "a supplement that names a fasting day doesn't lift the fast" with scenario
   days = each("Monday", "2027-01-04")
   expect_rows(
     "animal Pip\nstart 2027-01-04\nfeed [hay, bran]\nfast on {fast}\non {days} add zinc",
-    4,
+    "2027-01-04",
     ["  Pip  FAST: serve nothing  (not given: zinc)", "[ ]  Pip  hay"],
   )
 }
@@ -537,7 +603,7 @@ test "a fast's row says which doses weren't given" with scenarios {
       feed herring
     """
   pip = "\n[ ]  Pip   herring"
-  expect_rows(diet, 4, [
+  expect_rows(diet, "2027-01-04", [
     "     Asha  FAST: serve nothing  (not given: calcium)  (not given: antibiotic){pip}",
     "[ ]  Asha  beef  + thiamine  + antibiotic{pip}",
     "     Asha  FAST: serve nothing  (not given: antibiotic){pip}",
@@ -593,7 +659,7 @@ test "lines that only resemble an open quotation, a stray supplement or a fast's
       fast on 2027-01-05
       add zinc
     """
-  expect_rows(diet, 4, [
+  expect_rows(diet, "2027-01-04", [
     "[ ]  Pip  “6\" smelt”\n     Tam  FAST: serve nothing",
     "[ ]  Pip  “Mazuri “Aqua” gel”\n     Tam  FAST: serve nothing",
     "[ ]  Pip  « pâté » tiède\n     Tam  FAST: serve nothing",
@@ -617,5 +683,10 @@ test "the limits that README.md gives are read as it says" with scenarios {
     """
   meals: List<Str> = ["fast", "'goat's milk", "warm'", "“6” smelt", "thawed”", "Mazuri"]
   rows = meals.map(meal => "[ ]  Pip  {meal}  + antibiotic until 2027-01-05")
-  expect_rows(diet, 4, rows.map(row => row[..]))
+  expect_rows(diet, "2027-01-04", rows.map(row => row[..]))
+}
+
+test "a mark after ( or ½ closes a quotation, as README.md's limits say" with scenarios {
+  typed = `“Mazuri (“Aqua”) gel, thawed”, “½" smelt, frozen”`
+  expect_rotation("Pip", typed, ["“Mazuri (“Aqua”) gel", "thawed”", `“½" smelt`, "frozen”"])
 }
