@@ -61,7 +61,8 @@ pub fn Source.eat(edit self, mark: Str) -> Bool {
   is_found
 }
 
-// Returns the next word, which is empty at a comma, a bracket or the end of the line.
+// Returns the next word, which is empty at a comma, a bracket or the end of the line. Fails at a
+// comma between digits, where it's unclear whether the word has ended.
 pub fn Source.word(edit self) -> Text {
   word: Text = @input.eat_chars_while(c => not c.is_space() and c is not ',' | '[' | ']')
   if is_split_number(word, @input.rest) {
@@ -91,47 +92,9 @@ pub fn Source.words(edit self) -> List<Text> {
   var words = List<Text>()
   loop {
     word = @word()
-    if word.is_empty() { break }
+    if word.is_empty() { return words }
     words.push(word)
   }
-
-  if leaves_quote_open(words) {
-    fail @problem(
-      "a quotation mark is left open: put straight \"quotes\" around the whole name or meal"
-    )
-  }
-
-  words
-}
-
-// Without this, [“beef, lean”] would be a rotation of two meals. Languages point their marks in
-// different ways, so it's a mark's place in its word that says whether it opens or closes.
-fn leaves_quote_open(words: [Text]) -> Bool {
-  var open = List<Char>()  // The innermost quotation's mark is last.
-  for word in words {
-    has_text = word.chars.any(c => unicode.is_letter(c) or unicode.is_digit(c))
-    chars = word.char_list()
-    var is_front = true
-    for at, c in chars {
-      if not is_double_quote(c) {
-        is_front = false
-        continue
-      }
-
-      // A mark that stands apart, as in « pâté », could be at either end of a quotation.
-      opens = if has_text { is_front } else { at == 0 and open.is_empty() }
-      may_be_inches = c == '"' and at > 0 and unicode.is_digit(chars[at - 1])
-      if opens { open.push(c) } else if not may_be_inches or open.last() == '"' { _ = open.pop() }
-    }
-  }
-
-  not open.is_empty()
-}
-
-// The last six are the full-width mark, two reversed ones and the three double primes.
-fn is_double_quote(c: Char) -> Bool {
-  c is '"' | '“' | '”' | '„' | '«' | '»'
-    or c is '\u{ff02}' | '\u{201f}' | '\u{2e42}' | '\u{301d}'..='\u{301f}'
 }
 
 // Returns what's between a pair of quotes, or none if no quote comes next.

@@ -3,24 +3,14 @@ import time { Date }
 import unicode
 import ./date_set { DateRange, DateSet }
 import ./diet { Special }
+import ./keyword { Keyword }
 import ./menu { Menu }
-import ./parse_menu { read_menu, read_supplement }
+import ./parse_food { read_menu, read_supplement }
 import ./schedule { Effect }
+import ./slips
 import ./source { Problem, Source }
 import ./supplement { Supplement, When }
 import ./weekday { Weekday, Weekdays }
-
-// The words that begin a statement, and whether a meal that begins with one needs quotes.
-pub table Keyword | is_reserved: Bool {
-  animal          | true
-  start           | true
-  feed            | true
-  on              | true
-  fast            | true
-  from            | false
-  end             | false
-  add             | false
-}
 
 // An `animal` line, and the statements up to the next one.
 pub data Section { line: Int, name: Text, statements: List<Statement> = [] }
@@ -112,16 +102,9 @@ fn read_statement(edit input: Source, edit sections: List<Section>) {
   section.statements.push(Statement { line, rule })
 }
 
-// Without this, "fast on Tuesday, 2027-01-05", meant as one day, would make every Tuesday a fast.
 fn read_fasting_days(edit input: Source) -> Days {
   days = read_days(edit input)
-  if days.dates.first_where(each => days.weekdays.has(Weekday.on(each.first))) is some(range) {
-    date = Date.from_day_number(range.first)
-    fail input.problem(
-      "a date is written without its weekday, as in `fast on {date}`, "
-        + "and a weekly fast goes on its own line"
-    )
-  }
+  if slips.in_fast(days.weekdays, days.dates) is some(message) { fail input.problem(message) }
 
   days
 }
@@ -193,11 +176,18 @@ fn expect_keyword(edit input: Source, keyword: Str, example: Str) {
 }
 
 fn read_name(edit input: Source) -> Text {
-  name = input.quoted() else input.words().join(" ")
+  name = input.quoted() else read_unquoted_name(edit input)
   if name.is_empty() { fail input.problem("expected the animal's name") }
   if not input.is_at_line_end() { fail input.problem("put the whole name in quotes") }
 
   name
+}
+
+fn read_unquoted_name(edit input: Source) -> Text {
+  words = input.words()
+  if slips.in_name(words) is some(message) { fail input.problem(message) }
+
+  words.join(" ")
 }
 
 fn read_date(edit input: Source) -> Date {

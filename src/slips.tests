@@ -239,3 +239,17 @@ test "a word that begins with # is served just when a digit from 0 to 9 comes ne
 test "a comment may hold what would be a slip in a meal" {
   expect Place.usual.outcome("hay {each("#", "###")} #no 'oats (on Sunday") == "[ ]  Pip  hay"
 }
+
+test "a meal with several slips gets the first one's message, in the order that NOTES.md gives" {
+  (meal, message) = each(
+    ("fast (on Sunday #no “oats", "a quotation mark is left open"),
+    ("fast (on Sunday #no oats", "a meal that begins with `fast` needs quotes"),
+    ("add (on Sunday #no oats", "a supplement goes outside the brackets"),
+    ("hay (on Sunday #no oats", "put a space after #"),
+    ("#5 (on Sunday", "put a space after #"),
+    ("hay (on Sunday", "a schedule is written as"),
+    ("'hay \{on (ice", "a ( is left open"),
+    ("'hay \{on ice", "a \{ is left open"),
+  )
+  expect outcome_of("feed [\n{meal}\n]").starts_with("4: {message}")
+}
