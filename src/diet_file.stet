@@ -3,7 +3,7 @@ import time { Date }
 import ./date_set { DateRange, DateSet, includes, share_a_date }
 import ./diet { Diet, Special, share_no_date }
 import ./mistakes { Mistake, Topic, find_mistakes }
-import ./schedule { Schedule, StandingRule, Subject, names, settle_every_day, undated }
+import ./schedule { Schedule, StandingRule, Subject, names, settle_every_day, since, undated }
 import ./source { Problem }
 import ./supplement { Supplement }
 import ./syntax { Rule, Section, Statement }
@@ -17,13 +17,8 @@ pub data Rejected { problems: List<Problem> }
 // The usual menu or the rule for weekdays that a statement gives, if any.
 pub spec fn standing_rule_in(rule: Rule) -> StandingRule? {
   match rule {
-    :feed(menu) => StandingRule { from: undated, effect: :feed(menu) }
-    :exception(weekdays, menu) => StandingRule { from: undated, effect: :exception(weekdays, menu) }
-    :fast(days) if not days.weekdays.is_empty() => StandingRule {
-      from: undated,
-      effect: :fast(days.weekdays),
-    }
-    :change(date, effect) => StandingRule { from: date.day_number(), effect }
+    :standing(none, effect) => StandingRule { from: undated, effect }
+    :standing(some(date), effect) => StandingRule { from: date.day_number(), effect }
     else => none
   }
 }
@@ -37,7 +32,9 @@ pub spec fn supplement_in(rule: Rule) -> Supplement? {
 }
 
 pub spec fn has_fast_dated(statements: [Statement], day: Int) -> Bool {
-  any statement in statements { statement.rule is :fast(days) and includes(days.dates, day) }
+  any statement in statements {
+    statement.rule is :dated_fast(dates) and includes(dates, day)
+  }
 }
 
 // Whether a diet has all that a section says, and nothing else.
@@ -177,15 +174,8 @@ fn standing_rules(section: Section) -> List<StandingRule> {
       }
     }
 
-    match statement.rule {
-      :start(_) | :end(_) | :special(_) | :add(_) => {}
-      :change(date, effect) => rules.push(StandingRule { from: date.day_number(), effect })
-      :feed(menu) => rules.push(StandingRule { from: undated, effect: :feed(menu) })
-      :exception(weekdays, menu) =>
-        rules.push(StandingRule { from: undated, effect: :exception(weekdays, menu) })
-      :fast(days) => if not days.weekdays.is_empty() {
-        rules.push(StandingRule { from: undated, effect: :fast(days.weekdays) })
-      }
+    if statement.rule is :standing(from, effect) {
+      rules.push(StandingRule { from: since(from), effect })
     }
   }
 
@@ -197,7 +187,7 @@ fn dated_fasts(statements: [Statement]) -> List<DateRange> {
 
   var fasts = List<DateRange>()
   for statement in statements {
-    if statement.rule is :fast(days) { fasts.extend(days.dates) }
+    if statement.rule is :dated_fast(dates) { fasts.extend(dates) }
   }
 
   fasts

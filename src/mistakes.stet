@@ -3,7 +3,7 @@ import time { Date }
 import unicode
 import ./date_set { DateSet }
 import ./overlaps { first_overlaps }
-import ./schedule { Since, Subject, undated }
+import ./schedule { Since, Subject, since }
 import ./syntax { Rule, Section, Statement }
 import ./validity {
   has_no_second_diet, is_same_animal, is_second_diet, lists_second_diets, is_valid_file, feed_line,
@@ -105,7 +105,7 @@ fn missing_lines(section: Section) -> List<Mistake> {
     mistakes.push(Mistake { line: section.line, animal: section.name, fault: :no_start })
   }
 
-  if not section.statements.any(statement => statement.rule is :feed(_)) {
+  if not section.statements.any(statement => statement.rule is :standing(none, :feed(_))) {
     mistakes.push(Mistake { line: section.line, animal: section.name, fault: :no_feed })
   }
 
@@ -118,16 +118,18 @@ fn topics_of(rule: Rule) -> List<Topic> {
   match rule {
     :start(_) => [:start]
     :end(_) => [:end]
-    :feed(_) => [:standing(undated, :usual_menu)]
-    :exception(weekdays, _) => weekday_topics(undated, weekdays)
-    :fast(days) => weekday_topics(undated, days.weekdays)
-    :special(_) | :add(_) => []
-    :change(from, :feed(_)) => [:standing(from.day_number(), :usual_menu)]
-    :change(from, effect) => weekday_topics(from.day_number(), effect.weekdays())
+    :standing(from, :feed(_)) => [:standing(since(from), :usual_menu)]
+    :standing(from, effect) => weekday_topics(since(from), effect.weekdays())
+    :dated_fast(_) | :special(_) | :add(_) => []
   }
 }
 
 fn weekday_topics(from: Since, weekdays: Weekdays) -> List<Topic> {
+  claim every topic: Topic {
+    result.has(topic)
+      == (topic is :standing(day, :weekday(weekday)) and day == from and weekdays.has(weekday))
+  }
+
   var topics = List<Topic>()
   for weekday in Weekday.all {
     if weekdays.has(weekday) { topics.push(:standing(from, :weekday(weekday))) }
@@ -211,13 +213,13 @@ fn shared_dates(section: Section) -> List<Mistake> {
 // Returns what kind of line this is, if it has a date before `start`.
 fn dated_before(rule: Rule, start: Date) -> Dated? {
   match rule {
-    :fast(days) if days.dates.any(range => range.first < start.day_number()) => :fast
+    :dated_fast(dates) if dates.any(range => range.first < start.day_number()) => :fast
     :special(special) if special.dates.ranges.any(range => range.first < start.day_number()) =>
       :special
     :add(supplement)
       if supplement.when is :dated(dates)
         and dates.ranges.any(range => range.first < start.day_number()) => :supplement
-    :change(from, _) if from < start => :change
+    :standing(some(from), _) if from < start => :change
     :end(last) if last < start => :end
     else => none
   }

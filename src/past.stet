@@ -11,9 +11,9 @@ import ./validity { has_line_about }
 // Whether this is a change, a special meal or an end whose first date is after `day`.
 spec fn begins_after(rule: Rule, day: Int) -> Bool {
   match rule {
-    :change(date, _) | :end(date) => day < date.day_number()
+    :standing(some(date), _) | :end(date) => day < date.day_number()
     :special(special) => every range in special.dates.ranges { day < range.first }
-    :start(_) | :feed(_) | :exception(_, _) | :fast(_) | :add(_) => false
+    :start(_) | :standing(none, _) | :dated_fast(_) | :add(_) => false
   }
 }
 

@@ -1,5 +1,5 @@
 // A diet's usual menus and weekday rules, and which of them decides each day as they change.
-import time { DayNumber }
+import time { Date, DayNumber }
 import ./date_set { DateSet, includes }
 import ./menu { Menu }
 import ./weekday { Boundary, Weekday, Weekdays, weekday_of }
@@ -8,6 +8,9 @@ import ./weekday { Boundary, Weekday, Weekdays, weekday_of }
 // comes after it, even one that's dated on the start.
 pub const undated = -719_529
 pub type Since = Int where undated <= it <= 2_932_896
+
+// The first day of a rule whose line has this `from` date, or has none.
+pub fn since(from: Date?) -> Since { from?.day_number() else undated }
 
 // A rule that holds until a later-dated one names the same subject.
 pub data StandingRule { from: Since, effect: Effect }

@@ -19,11 +19,9 @@ pub data Statement { line: Int, rule: Rule }
 pub type Rule =
   | start(Date)
   | end(Date)
-  | feed(Menu)
-  | exception(Weekdays, Menu)
-  | fast(Days)
+  | standing(from: Date?, effect: Effect)  // With a date, this is a change.
+  | dated_fast(List<DateRange>)
   | special(Special)
-  | change(Date, Effect)
   | add(Supplement)
 
 pub data Days { weekdays: Weekdays = Weekdays.empty(), dates: List<DateRange> = [] }
@@ -83,13 +81,17 @@ fn read_statement(edit input: Source, edit sections: List<Section>) {
     some(:animal) => return sections.push(Section { line, name: read_name(edit input) })
     some(:start) => :start(read_date(edit input))
     some(:end) => :end(read_date(edit input))
-    some(:feed) => :feed(read_feed(edit input))
+    some(:feed) => :standing(none, :feed(read_feed(edit input)))
     some(:on) => read_on_line(edit input)
     some(:fast) => {
       expect_keyword(edit input, "on", "fast on Monday")
-      :fast(read_fasting_days(edit input))
+      for each in take fast_rules(read_fasting_days(edit input)) {
+        add_statement(edit sections, line, each)
+      }
+
+      return
     }
-    some(:from) => :change(read_date(edit input), read_change(edit input))
+    some(:from) => :standing(read_date(edit input), read_change(edit input))
     some(:add) => read_add(edit input, :daily)
     none if word == "usual" =>
       fail input.problem("`usual` needs a date, as in `from 2027-04-01 usual on Monday`")
@@ -97,6 +99,10 @@ fn read_statement(edit input: Source, edit sections: List<Section>) {
       fail input.problem("expected `animal`, `start`, `feed`, `add`, `on`, `fast`, `from` or `end`")
   }
 
+  add_statement(edit sections, line, rule)
+}
+
+fn add_statement(edit sections: List<Section>, line: Int, take rule: Rule) {
   edit section = sections.last()
     else fail Problem { line, message: "expected an `animal` line before this" }
   section.statements.push(Statement { line, rule })
@@ -109,13 +115,27 @@ fn read_fasting_days(edit input: Source) -> Days {
   days
 }
 
+// A `fast on` line may mix weekdays with dates, and then it's two statements with one line number.
+fn fast_rules(take days: Days) -> List<Rule> {
+  spec weekly = Rule.standing(none, :fast((old days).weekdays))
+  spec dated = Rule.dated_fast((old days).dates)
+  claim result.count(rule => rule == weekly) == if (old days).weekdays.is_empty() { 0 } else { 1 }
+  claim result.count(rule => rule == dated) == if (old days).dates.is_empty() { 0 } else { 1 }
+  claim every rule in result { rule == weekly or rule == dated }
+
+  var rules = List<Rule>()
+  if not days.weekdays.is_empty() { rules.push(:standing(none, :fast(days.weekdays))) }
+  if not days.dates.is_empty() { rules.push(:dated_fast(take days.dates)) }
+  rules
+}
+
 // Reads what follows `on`: a supplement, an exception for weekdays, or a special meal for dates.
 fn read_on_line(edit input: Source) -> Rule {
   days = read_days(edit input)
   if days.dates.is_empty() {
     if input.eat_keyword("add") { return read_add(edit input, :weekly(days.weekdays)) }
     expect_feed(edit input, "on Sunday feed ice block")
-    return :exception(days.weekdays, read_feed(edit input))
+    return :standing(none, :exception(days.weekdays, read_feed(edit input)))
   }
 
   if not days.weekdays.is_empty() {

@@ -11,7 +11,7 @@ test "statements belong to the animal above them, and keep their lines" {
     line: 2,
     name: "Pip the otter",
     statements: [
-      Statement { line: 3, rule: :feed(:rotation([:meal("clams")])) },
+      Statement { line: 3, rule: :standing(none, :feed(:rotation([:meal("clams")]))) },
       Statement { line: 7, rule: :start(new_year) },
     ],
   }
@@ -54,13 +54,16 @@ test "a malformed statement is rejected" {
     == "2: put a rotation in [ ], or a meal with a comma in quotes"
 }
 
-fn rule_in(line: Str) -> Rule { parse("animal Pip\n{line}")[0].statements[0].rule }
+fn rules_in(line: Str) -> List<Rule> {
+  parse("animal Pip\n{line}")[0].statements.map(statement => statement.rule)
+}
 
 test "a weekday rule takes a list of weekdays and ranges" {
   var weekdays = Weekdays.empty()
   for day in [Weekday.monday, :wednesday, :saturday, :sunday] { weekdays.add(day) }
-  expect rule_in("Fast On wed, Saturday to MON") == :fast(Days { weekdays })
-  expect rule_in("on Mon,Wed,Sat,Sun feed[ice]") == :exception(weekdays, :rotation([:meal("ice")]))
+  expect rules_in("Fast On wed, Saturday to MON") == [:standing(none, :fast(weekdays))]
+  expect rules_in("on Mon,Wed,Sat,Sun feed[ice]")
+    == [:standing(none, :exception(weekdays, :rotation([:meal("ice")])))]
 }
 
 test "a malformed weekday rule is rejected" {
@@ -81,8 +84,8 @@ test "a fast takes dates and ranges of dates, beside weekdays" {
     DateRange { first: day, last: day },
     DateRange { first: day + 2, last: day + 31 },
   ]
-  expect rule_in("fast on 2027-01-01, Mon, 2027-01-03 to 2027-02-01")
-    == :fast(Days { weekdays, dates })
+  expect rules_in("fast on 2027-01-01, Mon, 2027-01-03 to 2027-02-01")
+    == [:standing(none, :fast(weekdays)), :dated_fast(dates)]
 }
 
 test "misused dates are rejected" {

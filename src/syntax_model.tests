@@ -117,6 +117,14 @@ fn Writer.on_dates(edit self, first: (Offset, Length), rest: [(Offset, Length)])
   DateSet.of(@days(([first] + rest).map(each => Day.dated(each.0, each.1))).dates)
 }
 
+fn Writer.fasts(edit self, list: [Day]) -> List<Rule> {
+  days = @days(list)
+  var rules = List<Rule>()
+  if list.any(day => day is :weekly(_)) { rules.push(:standing(none, :fast(days.weekdays))) }
+  if list.any(day => day is :dated(_, _)) { rules.push(:dated_fast(days.dates)) }
+  rules
+}
+
 fn Writer.change(edit self, change: Change) -> Effect {
   match change {
     :feed(shape) => {
@@ -139,42 +147,35 @@ fn Writer.change(edit self, change: Change) -> Effect {
   }
 }
 
-// Returns none for an `animal` line, and leaves its name to the caller.
-fn Writer.rule(edit self, line: Line) -> Rule? {
+// Returns no rules for an `animal` line, and leaves its name to the caller.
+fn Writer.rules(edit self, line: Line) -> List<Rule> {
   match line {
     :animal => {
       @word("animal")
-      none
+      []
     }
     :start(offset) => {
       @word("start")
-      :start(@date(offset))
+      [:start(@date(offset))]
     }
     :end(offset) => {
       @word("end")
-      :end(@date(offset))
+      [:end(@date(offset))]
     }
-    :feed(shape) => {
-      @word("feed")
-      :feed(@menu(shape))
-    }
-    :exception(first, rest, shape) => {
-      weekdays = @on_weekdays(first, rest)
-      @word("feed")
-      :exception(weekdays, @menu(shape))
-    }
+    :feed(shape) => [:standing(none, @change(:feed(shape)))]
+    :exception(first, rest, shape) => [:standing(none, @change(:exception(first, rest, shape)))]
     :fast(first, rest) => {
       @word("fast on")
-      :fast(@days([first] + rest))
+      @fasts([first] + rest)
     }
     :special(offset, length, rest, shape) => {
       dates = @on_dates((offset, length), rest)
       @word("feed")
-      :special(Special { dates, menu: @menu(shape) })
+      [:special(Special { dates, menu: @menu(shape) })]
     }
     :change(offset, change) => {
       @word("from")
-      :change(@date(offset), @change(change))
+      [:standing(@date(offset), @change(change))]
     }
     :add(given) => {
       when: When = match given {
@@ -184,16 +185,17 @@ fn Writer.rule(edit self, line: Line) -> Rule? {
       }
 
       @word("add")
-      :add(Supplement { when, text: @label() })
+      [:add(Supplement { when, text: @label() })]
     }
   }
 }
 
 // The dates that a reader could take one of the line's weekdays to belong to.
-fn unclear_dates(days: Days) -> List<Date> {
-  days.dates
+fn unclear_dates(rules: [Rule]) -> List<Date> {
+  [:standing(_, :fast(weekdays)), :dated_fast(dates)] = rules else return []
+  dates
     .map(range => Date.from_day_number(range.first))
-    .filter(date => days.weekdays.has(Weekday.all[date.weekday() - 1]))
+    .filter(date => weekdays.has(Weekday.all[date.weekday() - 1]))
 }
 
 fn Writer.problem(self) -> Problem? {
@@ -217,13 +219,16 @@ test "each statement is read as written, for its own animal and with its own lin
     writer.text += line_style.gap.text
     line = writer.line()
     line_start = writer.text.size
-    match writer.rule(written) {
-      some(:fast(days)) if unclear_dates(days) is [date, ..] => {
-        writer.expect_rejected_for(date)
-        writer.text.truncate(line_start)  // This lets the other lines be read.
+    rules = writer.rules(written)
+    if written is :animal {
+      sections.push(Section { line, name: writer.label() })
+    } else if unclear_dates(rules) is [date, ..] {
+      writer.expect_rejected_for(date)
+      writer.text.truncate(line_start)  // This lets the other lines be read.
+    } else {
+      for rule in rules {
+        sections[sections.size - 1].statements.push(Statement { line, rule })
       }
-      some(rule) => sections[sections.size - 1].statements.push(Statement { line, rule })
-      none => sections.push(Section { line, name: writer.label() })
     }
   }
 
@@ -236,10 +241,10 @@ test "a fast is rejected just when it names a date and that date's weekday" (
   rest: List<Day>,
 ) {
   var writer = Writer { text: "animal Pip\nfast on ", style }
-  days = writer.days([first] + rest)
-  match unclear_dates(days).first() {
+  rules = writer.fasts([first] + rest)
+  match unclear_dates(rules).first() {
     some(date) => writer.expect_rejected_for(date)
-    none => expect syntax.parse(writer.text)[0].statements[0].rule == :fast(days)
+    none => expect syntax.parse(writer.text)[0].statements.map(each => each.rule) == rules
   }
 }
 
@@ -256,7 +261,7 @@ test "no statement that strays onto a line inside a rotation is served as a meal
 
   writer.text += style.gap.text
   line = writer.line()
-  if writer.rule(stray) is none { _ = writer.label() }
+  if writer.rules(stray).is_empty() { _ = writer.label() }
   writer.text += "\n]"
   expect writer.problem()?.line == line
 }

@@ -12,12 +12,9 @@ pub spec fn is_about(rule: Rule, topic: Topic) -> Bool {
     :start => rule is :start(_)
     :end => rule is :end(_)
     :standing(from, subject) => match rule {
-      :start(_) | :end(_) | :special(_) | :add(_) => false
-      :feed(_) => from == undated and subject is :usual_menu
-      :exception(weekdays, _) =>
-        from == undated and subject is :weekday(weekday) and weekdays.has(weekday)
-      :fast(days) => from == undated and subject is :weekday(weekday) and days.weekdays.has(weekday)
-      :change(date, effect) => from == date.day_number() and names(effect, subject)
+      :start(_) | :end(_) | :dated_fast(_) | :special(_) | :add(_) => false
+      :standing(none, effect) => from == undated and names(effect, subject)
+      :standing(some(date), effect) => from == date.day_number() and names(effect, subject)
     }
   }
 }
@@ -43,12 +40,12 @@ pub spec fn is_overlap(section: Section, earlier: Int, later: Int) -> Bool {
 
 pub spec fn is_early(dated: Rule, starting: Rule) -> Bool {
   starting is :start(start) and match dated {
-    :start(_) | :feed(_) | :exception(_, _) => false
-    :end(date) | :change(date, _) => date < start
+    :start(_) | :standing(none, _) => false
+    :end(date) | :standing(some(date), _) => date < start
     :special(special) => any range in special.dates.ranges { range.first < start.day_number() }
     :add(supplement) => supplement.when is :dated(dates)
       and any range in dates.ranges { range.first < start.day_number() }
-    :fast(days) => any range in days.dates { range.first < start.day_number() }
+    :dated_fast(dates) => any range in dates { range.first < start.day_number() }
   }
 }
 
