@@ -26,57 +26,55 @@ pub fn kitchen_sheet(diets: [Diet], date: Date) -> Text {
 fn weekday_title(date: Date) -> Str { Weekday.on(date.day_number()).title }
 
 fn row(animal: Diet, date: Date) -> List<Text> {
-  spec added = supplements_text(animal, date)
+  spec added = supplement_notes(animal, date, has_meal: true)
+  spec missed = supplement_notes(animal, date, has_meal: false)
   claim result.size == 3 and result[1] == animal.name
   claim match animal.serving_on(date) {
     :not_started => result[0] == "" and result[2] == "(diet starts {animal.start})"
     :ended(last) => result[0] == "" and result[2] == "(diet ended {last})"
-    :fast => result[0] == "" and result[2] == "FAST: serve nothing{missed_text(animal, date)}"
+    :fast => result[0] == "" and result[2] == "FAST: serve nothing{missed}"
     :special(meal) => result[0] == "[ ]" and result[2] == "{meal}  (special meal){added}"
     :exception(meal) => result[0] == "[ ]"
       and result[2] == "{meal}  ({calendar_weekday(date).title} exception){added}"
     :usual(meal) => result[0] == "[ ]" and result[2] == "{meal}{added}"
   }
 
-  match animal.serving_on(date) {
-    :not_started => ["", animal.name, "(diet starts {animal.start})"]
-    :ended(last) => ["", animal.name, "(diet ended {last})"]
-    :fast => ["", animal.name, "FAST: serve nothing{missed_text(animal, date)}"]
-    :special(meal) => ["[ ]", animal.name, "{meal}  (special meal){supplements_text(animal, date)}"]
-    :exception(meal) => [
-      "[ ]",
-      animal.name,
-      "{meal}  ({weekday_title(date)} exception){supplements_text(animal, date)}",
-    ]
-    :usual(meal) => ["[ ]", animal.name, "{meal}{supplements_text(animal, date)}"]
+  serving = animal.serving_on(date)
+  var text: Text = match serving {
+    :not_started => "(diet starts {animal.start})"
+    :ended(last) => "(diet ended {last})"
+    :fast => "FAST: serve nothing"
+    :special(meal) => "{meal}  (special meal)"
+    :exception(meal) => "{meal}  ({weekday_title(date)} exception)"
+    :usual(meal) => meal
   }
+
+  has_meal = serving is :special(_) | :exception(_) | :usual(_)
+  if has_meal or serving is :fast { text.add(supplement_notes(animal, date, has_meal)) }
+  [if has_meal { "[ ]" } else { "" }, animal.name, text]
 }
 
-// Supplements go in the food, so only a row with a meal has these.
-fn supplements_text(animal: Diet, date: Date) -> Text {
+// Supplements go in the food, so they're given with a meal, and missed on a fast. A plain `add`
+// goes with each meal, so a fast doesn't miss it.
+fn supplement_notes(animal: Diet, date: Date, has_meal: Bool) -> Text {
   // Each line that names this date shows once, in order.
-  claim result.bytes == animal.supplements
-    .filter(each => names_date(each.when, date))
-    .flat_map(each => "  + {each.text}".bytes)
-
-  var text = ""
-  for supplement in animal.supplements {
-    if supplement.when.has(date) { text.add("  + {supplement.text}") }
+  claim if has_meal {
+    result.bytes == animal.supplements
+      .filter(each => names_date(each.when, date))
+      .flat_map(each => "  + {each.text}".bytes)
+  } else {
+    result.bytes
+      == animal.supplements
+        .filter(each => each.when is not :daily and names_date(each.when, date))
+        .flat_map(each => "  (not given: {each.text})".bytes)
   }
 
-  text
-}
-
-// The notes in a fast's row. A plain `add` goes with each meal, so a fast doesn't miss it.
-fn missed_text(animal: Diet, date: Date) -> Text {
-  claim result.bytes
-    == animal.supplements
-      .filter(each => each.when is not :daily and names_date(each.when, date))
-      .flat_map(each => "  (not given: {each.text})".bytes)
-
   var text = ""
   for supplement in animal.supplements {
-    if supplement.when is not :daily and supplement.when.has(date) {
+    if not supplement.when.has(date) { continue }
+    if has_meal {
+      text.add("  + {supplement.text}")
+    } else if supplement.when is not :daily {
       text.add("  (not given: {supplement.text})")
     }
   }
