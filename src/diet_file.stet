@@ -55,6 +55,26 @@ pub spec fn is_diet_of(built: Diet, section: Section) -> Bool {
     and every day: Int { built.has_dated_fast(day) == has_fast_dated(statements, day) }
 }
 
+// Restates `is_diet_of` one rule or special meal at a time, which is how other proofs need it.
+pub proof fn has_its_lines(section: Section, built: Diet) {
+  require is_diet_of(built, section)
+  claim every rule in built.schedule.rules {
+    any statement in section.statements { standing_rule_in(statement.rule) == rule }
+  }
+
+  claim every statement in section.statements {
+    if standing_rule_in(statement.rule) is some(rule) { built.schedule.rules.has(rule) }
+  }
+
+  claim every special in built.specials {
+    any statement in section.statements { special_in(statement.rule) == special }
+  }
+
+  claim every statement in section.statements {
+    if special_in(statement.rule) is some(special) { built.specials.has(special) }
+  }
+}
+
 // Reading stops at a syntax error. Otherwise it goes on, to report other mistakes too.
 pub fn read_diets(bytes: [u8]) -> List<Diet> {
   claim if syntax.parse(bytes) fails _ { fails }

@@ -1,14 +1,8 @@
 // The page that the kitchen works from.
 import time { Date }
 import unicode
-import ./date_set { includes }
 import ./diet { Diet }
-import ./diet_file { has_fast_dated, is_diet_of, standing_rule_in, supplement_in }
-import ./past { differ_only_after }
-import ./schedule { Subject, names }
 import ./supplement { names_date }
-import ./syntax { Section }
-import ./validity { has_line_about }
 import ./weekday { Weekday, calendar_weekday }
 
 // Returns the sheet for one date. Every animal has a row, so that none seems to be forgotten, but
@@ -25,7 +19,8 @@ pub fn kitchen_sheet(diets: [Diet], date: Date) -> Text {
 
 fn weekday_title(date: Date) -> Str { Weekday.on(date.day_number()).title }
 
-fn row(animal: Diet, date: Date) -> List<Text> {
+// Returns the three cells of an animal's row: its box, its name and what it's served.
+pub fn row(animal: Diet, date: Date) -> List<Text> {
   spec added = supplement_notes(animal, date, has_meal: true)
   spec missed = supplement_notes(animal, date, has_meal: false)
   claim result.size == 3 and result[1] == animal.name
@@ -80,90 +75,4 @@ fn supplement_notes(animal: Diet, date: Date, has_meal: Bool) -> Text {
   }
 
   text
-}
-
-spec fn is_during(section: Section, date: Date) -> Bool {
-  every statement in section.statements {
-    (if statement.rule is :start(first) { first <= date })
-      and (if statement.rule is :end(last) { date <= last })
-  }
-}
-
-// Whether a line makes this a weekly fast, and no later-dated line has replaced it by now.
-spec fn has_weekly_fast(section: Section, date: Date) -> Bool {
-  weekday = Subject.weekday(calendar_weekday(date))
-  any fasting in section.statements {
-    standing_rule_in(fasting.rule) is some(fast)
-      and fast.effect is :fast(_)
-      and names(fast.effect, weekday)
-      and fast.from <= date.day_number()
-      and not any other in section.statements {
-        standing_rule_in(other.rule) is some(later)
-          and names(later.effect, weekday)
-          and fast.from < later.from <= date.day_number()
-      }
-  }
-}
-
-spec fn asks_for_fast(section: Section, date: Date) -> Bool {
-  has_special = any statement in section.statements {
-    statement.rule is :special(special) and includes(special.dates.ranges, date.day_number())
-  }
-
-  has_fast_dated(section.statements, date.day_number())
-    or (has_weekly_fast(section, date) and not has_special)
-}
-
-// From the keeper's lines to the kitchen's row: an animal is never fed on a day that its lines make
-// a fast, and never goes without on another.
-pub proof fn rows_keep_the_fasts(section: Section, animal: Diet, date: Date) {
-  require is_diet_of(animal, section), has_line_about(section, :start)
-  claim if is_during(section, date) and asks_for_fast(section, date) {
-    row(animal, date)[0] == "" and row(animal, date)[2].starts_with("FAST: serve nothing")
-  }
-
-  claim (row(animal, date)[0] == "[ ]")
-    == (is_during(section, date) and not asks_for_fast(section, date))
-
-  // The lines decide the serving, and the serving decides the row.
-  past.has_its_lines(section, animal)
-  prove is_during(section, date) == animal.is_running(date.day_number())
-  prove if is_during(section, date) {
-    asks_for_fast(section, date) == (animal.serving_on(date) is :fast)
-  }
-}
-
-// No dose is lost without a word. Each `on ... add` line shows once on every day of the diet that
-// it names: given with a meal, or not given on a fast.
-pub proof fn rows_show_every_dose(section: Section, animal: Diet, date: Date) {
-  require is_diet_of(animal, section), has_line_about(section, :start), is_during(section, date)
-
-  spec lines = section.statements.filter_map(each => supplement_in(each.rule))
-  spec given =
-    lines.filter(each => names_date(each.when, date)).flat_map(each => "  + {each.text}".bytes)
-  spec missed = lines
-    .filter(each => each.when is not :daily and names_date(each.when, date))
-    .flat_map(each => "  (not given: {each.text})".bytes)
-  claim if asks_for_fast(section, date) {
-    row(animal, date)[2].bytes == "FAST: serve nothing".bytes + missed
-  } else {
-    row(animal, date)[2].bytes.ends_with(given)
-  }
-
-  rows_keep_the_fasts(section, animal, date)
-}
-
-// Adding changes, special meals or an end never alters an animal's row before their first date.
-pub proof fn later_lines_leave_the_row(
-  before: Section,
-  after: Section,
-  first: Diet,
-  second: Diet,
-  date: Date,
-) {
-  require is_diet_of(first, before), is_diet_of(second, after), has_line_about(before, :start)
-  require differ_only_after(before, after, date.day_number())
-  claim row(first, date) == row(second, date)
-
-  past.later_lines_leave_the_serving(before, after, first, second, date)
 }

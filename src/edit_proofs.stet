@@ -1,10 +1,11 @@
-// Proves that planning ahead leaves earlier days alone, and that supplements leave meals alone.
-// None of this runs.
+// Proves what an edit to a diet leaves alone: planning ahead doesn't alter earlier rows, and
+// supplements don't alter meals. None of this runs.
 import time { Date, DayNumber }
 import ./date_set { includes }
 import ./diet { Diet, Special }
-import ./diet_file { is_diet_of, special_in, standing_rule_in, supplement_in }
+import ./diet_file { has_its_lines, is_diet_of, supplement_in }
 import ./schedule { StandingRule, Subject, decides, is_in_force }
+import ./sheet { row }
 import ./syntax { Rule, Section }
 import ./validity { has_line_about }
 
@@ -28,16 +29,31 @@ spec fn is_kept_in(section: Section, other: Section, day: Int) -> Bool {
 }
 
 // The lines may be in any order, and have any numbers.
-pub spec fn have_same_meal_lines(first: Section, second: Section, day: Int) -> Bool {
+spec fn have_same_meal_lines(first: Section, second: Section, day: Int) -> Bool {
   is_kept_in(first, second, day) and is_kept_in(second, first, day)
 }
 
 // Supplements are the only lines whose order shows on a sheet.
-pub spec fn differ_only_after(first: Section, second: Section, day: Int) -> Bool {
+spec fn differ_only_after(first: Section, second: Section, day: Int) -> Bool {
   first.name == second.name
     and have_same_meal_lines(first, second, day)
     and first.statements.filter_map(each => supplement_in(each.rule))
       == second.statements.filter_map(each => supplement_in(each.rule))
+}
+
+// Adding changes, special meals or an end never alters an animal's row before their first date.
+pub proof fn later_lines_leave_the_row(
+  before: Section,
+  after: Section,
+  first: Diet,
+  second: Diet,
+  date: Date,
+) {
+  require is_diet_of(first, before), is_diet_of(second, after), has_line_about(before, :start)
+  require differ_only_after(before, after, date.day_number())
+  claim row(first, date) == row(second, date)
+
+  same_meal_lines_give_the_same_serving(before, after, first, second, date)
 }
 
 spec fn adds_only_supplements(section: Section, other: Section) -> Bool {
@@ -58,7 +74,7 @@ pub proof fn supplements_leave_the_serving(
   require adds_only_supplements(before, after), adds_only_supplements(after, before)
   claim first.serving_on(date) == second.serving_on(date)
 
-  later_lines_leave_the_serving(before, after, first, second, date)
+  same_meal_lines_give_the_same_serving(before, after, first, second, date)
 }
 
 // Whether `other` has all that matters of a diet, up to and including `last`.
@@ -78,7 +94,8 @@ spec fn agree_until(first: Diet, second: Diet, last: Int) -> Bool {
   is_part_of(first, second, last) and is_part_of(second, first, last)
 }
 
-pub proof fn later_lines_leave_the_serving(
+// Both results above follow from this one, since it ignores later lines and supplements alike.
+proof fn same_meal_lines_give_the_same_serving(
   before: Section,
   after: Section,
   first: Diet,
@@ -112,25 +129,6 @@ proof fn kept_lines_are_part(
 
   has_its_lines(section, built)
   has_its_lines(other, other_built)
-}
-
-pub proof fn has_its_lines(section: Section, built: Diet) {
-  require is_diet_of(built, section)
-  claim every rule in built.schedule.rules {
-    any statement in section.statements { standing_rule_in(statement.rule) == rule }
-  }
-
-  claim every statement in section.statements {
-    if standing_rule_in(statement.rule) is some(rule) { built.schedule.rules.has(rule) }
-  }
-
-  claim every special in built.specials {
-    any statement in section.statements { special_in(statement.rule) == special }
-  }
-
-  claim every statement in section.statements {
-    if special_in(statement.rule) is some(special) { built.specials.has(special) }
-  }
 }
 
 proof fn same_rule(first: Diet, second: Diet, rule: StandingRule, last: Int, day: DayNumber) {
