@@ -1,6 +1,7 @@
 // Sets of dates, held as ranges so that a long one costs no more than a short one.
 import time { DayNumber }
-import ./weekday { Boundary, Weekdays }
+import ./calendar { Boundary }
+import ./weekday { Weekdays }
 
 // A range includes both its ends.
 pub data DateRange { first: DayNumber, last: DayNumber } where first <= last

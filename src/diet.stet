@@ -144,7 +144,8 @@ pub fn Diet.serving_on(self, date: Date) -> Serving {
           result is :usual(meal) and meal == meal_in_turn(menu, @times_served(rule, today))
         :exception(_, menu) =>
           result is :exception(meal) and meal == meal_in_turn(menu, @times_served(rule, today))
-        :fast(_) | :usual(_) => result is :fast
+        :fast(_) => result is :fast
+        :usual(_) => false  // No day follows `usual on`, which leaves its days to the usual menu.
       }
     }
   }

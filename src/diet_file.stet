@@ -7,9 +7,7 @@ import ./schedule { Schedule, StandingRule, Subject, names, settle_every_day, si
 import ./source { Problem }
 import ./supplement { Supplement }
 import ./syntax { Rule, Section, Statement }
-import ./validity {
-  has_no_overlap, has_no_repeat, is_about, is_repeat, is_valid_file, is_valid_section,
-}
+import ./validity { has_no_overlap, has_no_repeat, is_about, is_valid_file, is_valid_section }
 
 // The problems are in the order of their lines.
 pub data Rejected { problems: List<Problem> }

@@ -4,7 +4,7 @@ import time { Date, DayNumber }
 import ./date_set { includes }
 import ./diet { Diet, Special }
 import ./diet_file { has_its_lines, is_diet_of, supplement_in }
-import ./schedule { StandingRule, Subject, decides, is_in_force }
+import ./schedule { StandingRule, Subject, is_in_force }
 import ./sheet { row }
 import ./syntax { Rule, Section }
 import ./validity { has_line_about }

@@ -6,10 +6,10 @@ import ./overlaps { first_overlaps }
 import ./schedule { Since, Subject, since }
 import ./syntax { Rule, Section, Statement }
 import ./validity {
-  has_no_second_diet, is_same_animal, is_second_diet, lists_second_diets, is_valid_file, feed_line,
-  has_line_about, is_about, has_no_early_date, has_no_repeat, is_mistake_in, is_valid_section,
-  lists_early_dates, lists_missing_lines, lists_mistakes_in, lists_repeat, lists_repeats,
-  has_no_overlap, lists_overlaps,
+  has_no_second_diet, is_second_diet, lists_second_diets, is_valid_file, feed_line, has_line_about,
+  is_about, has_no_early_date, has_no_repeat, is_mistake_in, is_valid_section, lists_early_dates,
+  lists_missing_lines, lists_mistakes_in, lists_repeat, lists_repeats, has_no_overlap,
+  lists_overlaps,
 }
 import ./weekday { Weekday, Weekdays }
 

@@ -1,13 +1,14 @@
 // A diet's usual menus and weekday rules, and which of them decides each day as they change.
 import time { Date, DayNumber }
+import ./calendar { Boundary, first_day, last_day }
 import ./date_set { DateSet, includes }
 import ./menu { Menu }
-import ./weekday { Boundary, Weekday, Weekdays, weekday_of }
+import ./weekday { Weekday, Weekdays, weekday_of }
 
 // A line with no date counts as from the day before the first that there is, so that every change
 // comes after it, even one that's dated on the start.
-pub const undated = -719_529
-pub type Since = Int where undated <= it <= 2_932_896
+pub const undated = first_day - 1
+pub type Since = Int where undated <= it <= last_day
 
 // The first day of a rule whose line has this `from` date, or has none.
 pub fn since(from: Date?) -> Since { from?.day_number() else undated }

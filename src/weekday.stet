@@ -1,5 +1,6 @@
 // Days of the week, and counting how often they come round. A day is a date's day number.
 import time { Date, DayNumber }
+import ./calendar { Boundary }
 
 pub table Weekday | title: Str {
   monday          | "Monday"
@@ -10,9 +11,6 @@ pub table Weekday | title: Str {
   saturday        | "Saturday"
   sunday          | "Sunday"
 }
-
-// A day, or the day after the last that there is, where a range may end.
-pub type Boundary = Int where -719_528 <= it <= 2_932_897
 
 // A date's weekday by std's calendar. It shares no sum with this module, so it can judge them all.
 pub spec fn calendar_weekday(date: Date) -> Weekday {
@@ -27,16 +25,24 @@ pub spec fn calendar_weekday(date: Date) -> Weekday {
   }
 }
 
-// Day 0, which is 1970-01-01, was a Thursday.
+// Day 0, which is 1970-01-01, was a Thursday, so a week began three days before it. Counted from
+// that Monday, a day divides by 7 into whole weeks and its position in `Weekday.all`.
+fn days_from_monday(day: Boundary) -> Int { day + 3 }
+
+// The same count for claims, which may name any day, and mustn't share a slip with the code.
+spec fn exact_days_from_monday(day: Int) -> Int { day + 3 }
+
 pub fn Weekday.on(day: DayNumber) -> Weekday {
   claim every date: Date {
     if date.day_number() == day { result == calendar_weekday(date) }
   }
 
-  Weekday.all[(day + 3).floor_mod(7)]
+  Weekday.all[days_from_monday(day).floor_mod(7)]
 }
 
-pub spec fn weekday_of(day: Int) -> Weekday { Weekday.all[(day + 3).floor_mod(7)] }
+pub spec fn weekday_of(day: Int) -> Weekday {
+  Weekday.all[exact_days_from_monday(day).floor_mod(7)]
+}
 
 // Reads a name such as "Monday" or "mon", in any case.
 pub fn Weekday.parse(word: Str) -> Weekday? {
@@ -103,8 +109,12 @@ pub fn Weekdays.add_range(edit self, first: Weekday, last: Weekday) {
   }
 }
 
-pub spec fn Weekdays.has_day(self, day: Int) -> Bool { @is_chosen[(day + 3).floor_mod(7)] }
+pub spec fn Weekdays.has_day(self, day: Int) -> Bool {
+  @is_chosen[exact_days_from_monday(day).floor_mod(7)]
+}
 
+// The claims that count days all rest on `has_day`, and would still hold if it and the code were
+// both a day out. This rules that out. It's a result in itself, so no other proof calls it.
 pub proof fn has_day_follows_the_calendar(weekdays: Weekdays, date: Date) {
   claim weekdays.has_day(date.day_number()) == weekdays.has(calendar_weekday(date))
 }
@@ -131,15 +141,15 @@ pub fn Weekdays.count_in(self, start: Boundary, end: Boundary) -> Size {
 fn Weekdays.tally(self, day: Boundary) -> Int {
   claim result == @exact_tally(day)
 
-  weeks = (day + 3).floor_div(7)
-  days_this_week = (day + 3).floor_mod(7)
+  weeks = days_from_monday(day).floor_div(7)
+  days_this_week = days_from_monday(day).floor_mod(7)
   weeks * @is_chosen.count(is_chosen => is_chosen)
     + @is_chosen[..days_this_week].count(is_chosen => is_chosen)
 }
 
 spec fn Weekdays.exact_tally(self, day: Int) -> Int {
-  (day + 3).floor_div(7) * @is_chosen.count(is_chosen => is_chosen)
-    + @is_chosen[..(day + 3).floor_mod(7)].count(is_chosen => is_chosen)
+  exact_days_from_monday(day).floor_div(7) * @is_chosen.count(is_chosen => is_chosen)
+    + @is_chosen[..exact_days_from_monday(day).floor_mod(7)].count(is_chosen => is_chosen)
 }
 
 proof fn tallies_count_days(weekdays: Weekdays, start: Int, end: Int) {
