@@ -1,34 +1,21 @@
 // A double quotation is printed whole or rejected, whatever is inside it. These tests write
 // quotations from the outside in, so they know where each one ends without pairing any marks.
-import time { Date }
 import unicode
-import ./diet_file
-import ./sheet
-
-const monday = Date { year: 2027, month: 1, day: 4 }
+import ./outcomes { diet_with, outcome }
 
 const open_message =
   "a quotation mark is left open: put straight \"quotes\" around the whole name or meal"
 
-// Returns Monday's row, or the file's problems.
-fn outcome(name: Str, lines: Str) -> Text {
-  diets = diet_file.read_diets("animal {name}\nstart {monday}\n{lines}") catch rejected {
-    return rejected.problems.map(problem => "{problem.line}: {problem.message}").join("\n")
-  }
-
-  sheet.kitchen_sheet(diets, monday).lines()[2]
-}
-
 fn expect_whole(text: Str) {
-  expect outcome(text, "feed hay") == "[ ]  {text}  hay"
-  expect outcome("Pip", "feed [{text}, hay]") == "[ ]  Pip  {text}"
-  expect outcome("Pip", "feed hay\nadd {text}") == "[ ]  Pip  hay  + {text}"
+  expect outcome(diet_with("feed hay", name: text)) == :printed("[ ]  {text}  hay")
+  expect outcome(diet_with("feed [{text}, hay]")) == :printed("[ ]  Pip  {text}")
+  expect outcome(diet_with("feed hay\nadd {text}")) == :printed("[ ]  Pip  hay  + {text}")
 }
 
 fn expect_left_open(text: Str) {
-  expect outcome(text, "feed hay") == "1: {open_message}"
-  expect outcome("Pip", "feed [{text}, hay]") == "3: {open_message}"
-  expect outcome("Pip", "feed hay\nadd {text}") == "4: {open_message}"
+  expect outcome(diet_with("feed hay", name: text)) == :rejected("1: {open_message}")
+  expect outcome(diet_with("feed [{text}, hay]")) == :rejected("3: {open_message}")
+  expect outcome(diet_with("feed hay\nadd {text}")) == :rejected("4: {open_message}")
 }
 
 table Mark      | text: Str {
@@ -103,7 +90,7 @@ test "a character opens a quotation just when Unicode counts it as a double quot
       expect_whole("gel {c}Diet 5{c}")
       if c != '"' { expect_whole("{c}6\" smelt” “Diet 5{c}") }
     } else {
-      expect outcome("Pip", "feed gel {c}beef") != "3: {open_message}"
+      expect outcome(diet_with("feed gel {c}beef")) != :rejected("3: {open_message}")
     }
   }
 }

@@ -1,10 +1,6 @@
 // A slip in a meal is rejected wherever the meal is, and any other text is served as it's written.
 // The proofs count any text as a meal, so they can't see either go wrong.
-import time { Date }
-import ./diet_file
-import ./sheet
-
-const monday = Date { year: 2027, month: 1, day: 4 }
+import ./outcomes { Outcome, diet_with, outcome }
 
 // Where Monday's meal is written, and what follows it on the sheet.
 table Place | before: Str                       | after: Str     | line: Int | note: Str {
@@ -16,16 +12,7 @@ table Place | before: Str                       | after: Str     | line: Int | n
   nested    | "feed hay\non Mon feed [\n[["     | "]\n], hay\n]" | 5         | "  (Monday exception)"
 }
 
-// Returns Monday's row, or the file's problems.
-fn outcome_of(lines: Str) -> Text {
-  diets = diet_file.read_diets("animal Pip\nstart {monday}\n{lines}") catch rejected {
-    return rejected.problems.map(problem => "{problem.line}: {problem.message}").join("\n")
-  }
-
-  sheet.kitchen_sheet(diets, monday).lines()[2]
-}
-
-fn Place.outcome(self, meal: Str) -> Text { outcome_of("{@before}{meal}{@after}") }
+fn Place.outcome(self, meal: Str) -> Outcome { outcome(diet_with("{@before}{meal}{@after}")) }
 
 // A supplement is written as a meal is, so each text is tried as one too.
 const supplement_lines: [Str; 3] = [
@@ -36,34 +23,37 @@ const supplement_lines: [Str; 3] = [
 
 fn expect_added(typed: Str, shown: Str) {
   for lines in supplement_lines {
-    expect outcome_of("{lines} {typed}") == "[ ]  Pip  hay  + {shown}"
+    expect outcome(diet_with("{lines} {typed}")) == :printed("[ ]  Pip  hay  + {shown}")
   }
 }
 
 // The forms that a supplement's dated schedule also shows are in syntax.tests.
 fn expect_not_added(typed: Str, meal_message: Str) {
   for lines in supplement_lines {
-    problem = outcome_of("{lines} {typed}")
+    found = outcome(diet_with("{lines} {typed}"))
     if meal_message.starts_with("a schedule") {
-      expect problem.starts_with("4: a schedule is written as `on Sunday add ...`")
+      expect found is :rejected(problem)
+        and problem.starts_with("4: a schedule is written as `on Sunday add ...`")
     } else {
-      expect problem == "4: {meal_message.replace("meal", "supplement")}"
+      expect found == :rejected("4: {meal_message.replace("meal", "supplement")}")
     }
   }
 }
 
 fn expect_served(meal: Str) {
   expect_added(meal, meal)
-  for place in Place.all { expect place.outcome(meal) == "[ ]  Pip  {meal}{place.note}" }
+  for place in Place.all {
+    expect place.outcome(meal) == :printed("[ ]  Pip  {meal}{place.note}")
+  }
 }
 
 fn expect_served_only_in_quotes(meal: Str, message: Str) {
   expect_not_added(meal, message)
   if not meal.has('"') { expect_added("\"{meal}\"", meal) }
   for place in Place.all {
-    expect place.outcome(meal) == "{place.line}: {message}"
+    expect place.outcome(meal) == :rejected("{place.line}: {message}")
     if meal.has('"') { continue }  // Quotes can't hold a straight double quote.
-    expect place.outcome("\"{meal}\"") == "[ ]  Pip  {meal}{place.note}"
+    expect place.outcome("\"{meal}\"") == :printed("[ ]  Pip  {meal}{place.note}")
   }
 }
 
@@ -237,7 +227,8 @@ test "a word that begins with # is served just when a digit from 0 to 9 comes ne
 }
 
 test "a comment may hold what would be a slip in a meal" {
-  expect Place.usual.outcome("hay {each("#", "###")} #no 'oats (on Sunday") == "[ ]  Pip  hay"
+  expect Place.usual.outcome("hay {each("#", "###")} #no 'oats (on Sunday")
+    == :printed("[ ]  Pip  hay")
 }
 
 test "a meal with several slips gets the first one's message, in the order that NOTES.md gives" {
@@ -251,5 +242,6 @@ test "a meal with several slips gets the first one's message, in the order that 
     ("'hay \{on (ice", "a ( is left open"),
     ("'hay \{on ice", "a \{ is left open"),
   )
-  expect outcome_of("feed [\n{meal}\n]").starts_with("4: {message}")
+  expect outcome(diet_with("feed [\n{meal}\n]")) is :rejected(problem)
+    and problem.starts_with("4: {message}")
 }
