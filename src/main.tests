@@ -16,6 +16,38 @@ fn with_file(text: Str, scene: fn()) {
   scenarios.run(main, autostart: false, files: [("zoo", text)], scene)
 }
 
+// Expects the command to print a sheet with each of these bodies, from a date such as "2027-01-04".
+pub fn expect_rows(diet: Str, from: Str, bodies: [Str]) {
+  first = time.Date.parse(from) else panic("that's not a date")
+  var sheets = List<Text>(), last = first
+  for offset, body in bodies {
+    last = time.Date.from_day_number(first.day_number() + offset)
+    title = "Kitchen sheet for {weekday_names[last.weekday() - 1]} {last}"
+    sheets.push("{title}\n{"=".repeat(title.size)}\n{body}\n")
+  }
+
+  with_file(diet, () => {
+    expect run_command("zoo --from {first} --to {last}")
+      == CommandResult { stdout: sheets.join("\n") }
+  })
+}
+
+// Expects a rotation, as it's typed, to serve these meals on one day after another.
+pub fn expect_rotation(name: Str, typed: Str, meals: [Str]) {
+  diet = "animal {name}\nstart 2027-01-04\nfeed [{typed}]  # on Sunday (see the vet\n"
+  rows = meals.map(meal => "[ ]  {name}  {meal}")
+  expect_rows(diet, "2027-01-04", rows.map(row => row[..]))
+}
+
+// Expects the command to reject these rules, which begin at line 3 of Tam's diet.
+pub fn expect_rejected_at(line: Int, rules: Str, reason: Str = "") {
+  with_file("animal Tam\nstart 2027-01-04\n{rules}\n", () => {
+    run = run_command("zoo --from 2027-01-04 --to 2027-01-06")
+    expect run.stdout == ""
+    expect run.exit_code == 1 and run.stderr.starts_with("zoo:{line}: {reason}")
+  })
+}
+
 test "there's a sheet for each date in the range" with scenarios {
   sheets = """
     Kitchen sheet for Monday 2027-01-04
@@ -256,77 +288,6 @@ fn check_file(bytes: [u8]) {
   }
 }
 
-fn expect_rejected_at(line: Int, rules: Str, reason: Str = "") {
-  with_file("animal Tam\nstart 2027-01-04\n{rules}\n", () => {
-    run = run_command("zoo --from 2027-01-04 --to 2027-01-06")
-    expect run.stdout == ""
-    expect run.exit_code == 1 and run.stderr.starts_with("zoo:{line}: {reason}")
-  })
-}
-
-test "a schedule isn't served as a meal" with scenarios {
-  (line, rules) = each(
-    (3, "feed 1 rat on Sunday"),
-    (3, "feed hay from 2027-02-01"),
-    (6, "feed hay\non Friday feed [\nmelon,\n[figs, cake (ON 2027-01-08)],\n]"),
-  )
-  expect_rejected_at(line, rules)
-}
-
-test "a meal with a date is shown how to write a special meal" with scenarios {
-  expect_rejected_at(
-    3,
-    "feed cake on 2027-01-08",
-    "a schedule is written as `on 2027-01-08 feed ...`",
-  )
-}
-
-test "a meal isn't cut in two inside parentheses, braces or single quotes" with scenarios {
-  (line, rules) = each(
-    (3, "feed [fruit (apple, pear), hay]"),
-    (5, "feed [\nclams,\n\{herring, smelt},\n]"),
-    (3, "feed ['beef, lean', horse]"),
-  )
-  expect_rejected_at(line, rules)
-}
-
-test "a comment with no space after its # isn't served" with scenarios {
-  expect_rejected_at(3, "feed [hay #no oats, bran]")
-}
-
-test "a meal isn't cut in two at a comma between digits" with scenarios {
-  expect_rejected_at(3, "feed [1,5 kg herring, clams]", "a comma between digits")
-}
-
-// Expects a rotation, as it's typed, to serve these meals on one day after another.
-fn expect_rotation(name: Str, typed: Str, meals: [Str]) {
-  diet = "animal {name}\nstart 2027-01-04\nfeed [{typed}]  # on Sunday (see the vet\n"
-  rows = meals.map(meal => "[ ]  {name}  {meal}")
-  expect_rows(diet, "2027-01-04", rows.map(row => row[..]))
-}
-
-test "meals that only resemble slips are served as they're written" with scenarios {
-  meals: List<Str> = [
-    "beef on the bone",
-    "seeds on sunflower head",
-    "fruit (ripe)",
-    "a) hay",
-    "goat's milk",
-    "'Gala' apples",
-    "pellet #5",
-  ]
-  expect_rotation("Bear #A12", meals.join(", "), meals)
-}
-
-test "quotes keep a slip as a meal" with scenarios {
-  meals: List<Str> = ["1 rat on Sunday", "fruit (apple, pear)", "'beef", "hay #no oats, bran"]
-  expect_rotation("Bo the bear", meals.map(meal => "\"{meal}\"").join(", "), meals)
-}
-
-test "a name may hold what would be a slip in a meal" with scenarios {
-  expect_rotation("'Bo #A12 \{cub (born on Sunday", "hay", ["hay"])
-}
-
 test "an animal's row says when its diet ended, even on a later fast" with scenarios {
   sheets = """
     Kitchen sheet for Wednesday 2027-01-06
@@ -342,22 +303,6 @@ test "an animal's row says when its diet ended, even on a later fast" with scena
     """
   with_file("{zoo}\nend 2027-01-06\nfast on 2027-01-07", () => {
     expect run_command("zoo --from 2027-01-06 --to 2027-01-07") == CommandResult { stdout: sheets }
-  })
-}
-
-// Expects the command to print a sheet with each of these bodies, from a date such as "2027-01-04".
-fn expect_rows(diet: Str, from: Str, bodies: [Str]) {
-  first = time.Date.parse(from) else panic("that's not a date")
-  var sheets = List<Text>(), last = first
-  for offset, body in bodies {
-    last = time.Date.from_day_number(first.day_number() + offset)
-    title = "Kitchen sheet for {weekday_names[last.weekday() - 1]} {last}"
-    sheets.push("{title}\n{"=".repeat(title.size)}\n{body}\n")
-  }
-
-  with_file(diet, () => {
-    expect run_command("zoo --from {first} --to {last}")
-      == CommandResult { stdout: sheets.join("\n") }
   })
 }
 
@@ -504,15 +449,6 @@ test "a daily supplement goes with every meal, and never without one" with scena
   ])
 }
 
-test "a supplement with a schedule or a rotation prints no sheet" with scenarios {
-  expect_rejected_at(
-    4,
-    "feed herring\nadd calcium on Monday",
-    "a schedule is written as `on Sunday add ...`",
-  )
-  expect_rejected_at(4, "feed herring\nadd [zinc, calcium]", "a supplement is one item")
-}
-
 test "a supplement on weekdays comes after the note, and only for its own animal" with scenarios {
   diet = """
     animal Pip
@@ -610,83 +546,4 @@ test "a fast's row says which doses weren't given" with scenarios {
     "[ ]  Asha  mince  (special meal)  + thiamine  + calcium  + antibiotic{pip}",
     "     Asha  (diet ended 2027-01-07){pip}",
   ])
-}
-
-test "a date that's written with its weekday doesn't become a weekly fast" with scenarios {
-  (days, date) = each(
-    ("Tuesday, 2027-01-05", "2027-01-05"),
-    ("2027-01-13 to 2027-01-15, Tue to Thu", "2027-01-13"),
-  )
-  expect_rejected_at(
-    4,
-    "feed herring\nfast on {days}",
-    "a date is written without its weekday, as in `fast on {date}`",
-  )
-}
-
-test "a supplement inside a rotation isn't served as a day's food" with scenarios {
-  expect_rejected_at(
-    6,
-    "feed [\n  herring,\n  smelt,\n  add 1 thiamine tablet\n]",
-    "a supplement goes outside the brackets, and quotes keep this text as a meal",
-  )
-}
-
-test "a meal isn't cut in two after an inch mark or an inner quotation" with scenarios {
-  menu = each(
-    `[“6" smelt, thawed”, clams]`,
-    "[“Mazuri “Aqua” gel, thawed”, clams]",
-    "[«pâté “Félix”, tiède», foin]",
-    "“beef “lean",
-  )
-  expect_rejected_at(3, "feed {menu}", "a quotation mark is left open")
-}
-
-test "lines that only resemble an open quotation, a stray supplement or a fast's slip are accepted"
-    with scenarios {
-  diet = """
-    animal Pip
-      start 2027-01-04
-      feed [
-        “6" smelt”, “Mazuri “Aqua” gel”, « pâté » tiède,
-        "add water", add ice, gel "Diet 5",
-      ]
-
-    animal Tam
-      start 2027-01-04
-      feed hay
-      fast on Tuesday, 2027-01-04 to 2027-01-06, 2027-01-08
-      fast on 2027-01-05
-      add zinc
-    """
-  expect_rows(diet, "2027-01-04", [
-    "[ ]  Pip  “6\" smelt”\n     Tam  FAST: serve nothing",
-    "[ ]  Pip  “Mazuri “Aqua” gel”\n     Tam  FAST: serve nothing",
-    "[ ]  Pip  « pâté » tiède\n     Tam  FAST: serve nothing",
-    "[ ]  Pip  add water\n[ ]  Tam  hay  + zinc",
-    "[ ]  Pip  add ice\n     Tam  FAST: serve nothing",
-    "[ ]  Pip  gel \"Diet 5\"\n[ ]  Tam  hay  + zinc",
-  ])
-}
-
-test "a meal isn't cut in two inside full-width quotation marks" with scenarios {
-  expect_rejected_at(3, "feed [\u{ff02}beef, lean\u{ff02}, horse]", "a quotation mark is left open")
-}
-
-test "the limits that README.md gives are read as it says" with scenarios {
-  diet = """
-    animal Pip
-      start 2027-01-04
-      add antibiotic until 2027-01-05
-      feed ["fast", 'goat's milk, warm', “6” smelt, thawed”, Mazuri # 5663
-      ]
-    """
-  meals: List<Str> = ["fast", "'goat's milk", "warm'", "“6” smelt", "thawed”", "Mazuri"]
-  rows = meals.map(meal => "[ ]  Pip  {meal}  + antibiotic until 2027-01-05")
-  expect_rows(diet, "2027-01-04", rows.map(row => row[..]))
-}
-
-test "a mark after ( or ½ closes a quotation, as README.md's limits say" with scenarios {
-  typed = `“Mazuri (“Aqua”) gel, thawed”, “½" smelt, frozen”`
-  expect_rotation("Pip", typed, ["“Mazuri (“Aqua”) gel", "thawed”", `“½" smelt`, "frozen”"])
 }

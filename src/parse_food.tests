@@ -78,11 +78,6 @@ test "a number in another script isn't split into two meals" {
     == "1: a comma between digits is unclear: put a space after it, or use quotes"
 }
 
-test "a meal isn't split at a comma inside quotation marks" {
-  expect problem_in(each("[“beef, lean”, horse]", `[2 kg "beef, lean", horse]`))
-    == "1: a quotation mark is left open: put straight \"quotes\" around the whole name or meal"
-}
-
 test "a meal may begin with `end`" {
   expect written(parsed("[end cuts, End]")) == "[<end cuts> <End>]"
 }

@@ -1,6 +1,7 @@
-// A double quotation is printed whole or rejected, whatever is inside it. These tests write
-// quotations from the outside in, so they know where each one ends without pairing any marks.
+// A double quotation is printed whole or rejected, whatever is inside it.
 import unicode
+import server/scenarios
+import ./main { expect_rejected_at, expect_rotation }
 import ./outcomes { diet_with, outcome }
 
 const open_message =
@@ -18,6 +19,28 @@ fn expect_left_open(text: Str) {
   expect outcome(diet_with("feed hay\nadd {text}")) == :rejected("4: {open_message}")
 }
 
+test "a meal isn't split at a comma inside quotation marks" {
+  menu = each("[“beef, lean”, horse]", `[2 kg "beef, lean", horse]`)
+  expect outcome(diet_with("feed {menu}")) == :rejected("3: {open_message}")
+}
+
+test "what's between quotation marks is printed whole, or the file is rejected" {
+  marks = each(`""`, "“”", "„“", "””", "«»", "»«", `“"`).char_list()
+  cut = each("", ",", " #", "], [")
+  label = "{each("", "2 kg ")}{marks[0]}beef{cut} lean{marks[1]}"
+  is_quoted = label.starts_with("\"")
+  shown = if is_quoted { label.trim_chars("\"") } else { label[..] }
+  as_meal = outcome(diet_with("feed [[{label}\n]]"))
+  as_name = outcome(diet_with("feed hay", name: label))
+  if is_quoted or cut == "" {
+    expect as_meal == :printed("[ ]  Pip  {shown}")
+    expect as_name == :printed("[ ]  {shown}  hay")
+  } else {
+    expect as_meal is :rejected(_)
+    expect as_name is :rejected(_)
+  }
+}
+
 table Mark      | text: Str {
   straight      | "\""
   left          | "“"
@@ -33,6 +56,7 @@ table Mark      | text: Str {
   low_prime     | "\u{301f}"
 }
 
+// These are written from the outside in, so a test knows where each ends without pairing any marks.
 data Quotation { opening: Mark, first: Part, rest: Parts, closing: Mark }
 type Part = word | number | inches | quotation(Quotation)
 type Parts = List<Part> where it.size <= 3
@@ -66,10 +90,31 @@ test "each mark at the front of a word needs a closing mark of its own" {
   expect_whole(each("““beef””", "«“Félix” pâté»", "“a “b” c”", "“a””", "“a “b ”»"))
 }
 
+test "a meal isn't cut in two after an inch mark or an inner quotation" with scenarios {
+  menu = each(
+    `[“6" smelt, thawed”, clams]`,
+    "[“Mazuri “Aqua” gel, thawed”, clams]",
+    "[«pâté “Félix”, tiède», foin]",
+    "“beef “lean",
+  )
+  expect_rejected_at(3, "feed {menu}", "a quotation mark is left open")
+}
+
+test "a mark for inches or inside a word doesn't open a quotation" {
+  meal = each(`2" cubes`, "½” cubes", `2 ק"ג`)
+  expect outcome(diet_with("feed [{meal}, hay]"), days: 2)
+    == :printed("[ ]  Pip  {meal}\n[ ]  Pip  hay")
+}
+
 test "a straight mark after a digit closes only a straight quotation, if that's the innermost" {
   digit = each("6", "٦", "６")
   expect_left_open(each("“Diet {digit}\"", "gel \"big “{digit}\" smelt”"))
   expect_whole(each("gel \"Diet {digit}\"", "“Diet {digit}”", "“gel \"Diet {digit}\" mix”"))
+}
+
+test "a mark after ( or ½ closes a quotation, as README.md's limits say" with scenarios {
+  typed = `“Mazuri (“Aqua”) gel, thawed”, “½" smelt, frozen”`
+  expect_rotation("Pip", typed, ["“Mazuri (“Aqua”) gel", "thawed”", `“½" smelt`, "frozen”"])
 }
 
 test "a mark in a word with no letter or digit closes a quotation, or else opens one at its front" {
@@ -93,4 +138,8 @@ test "a character opens a quotation just when Unicode counts it as a double quot
       expect outcome(diet_with("feed gel {c}beef")) != :rejected("3: {open_message}")
     }
   }
+}
+
+test "a meal isn't cut in two inside full-width quotation marks" with scenarios {
+  expect_rejected_at(3, "feed [\u{ff02}beef, lean\u{ff02}, horse]", "a quotation mark is left open")
 }

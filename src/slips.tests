@@ -1,5 +1,8 @@
 // A slip in a meal is rejected wherever the meal is, and any other text is served as it's written.
-// The proofs count any text as a meal, so they can't see either go wrong.
+// The proofs count any text as a meal, so they can't see either go wrong. Double quotations have
+// their own tests, in quotations.tests.
+import server/scenarios
+import ./main { expect_rejected_at, expect_rotation, expect_rows }
 import ./outcomes { Outcome, diet_with, outcome }
 
 // Where Monday's meal is written, and what follows it on the sheet.
@@ -56,6 +59,8 @@ fn expect_served_only_in_quotes(meal: Str, message: Str) {
     expect place.outcome("\"{meal}\"") == :printed("[ ]  Pip  {meal}{place.note}")
   }
 }
+
+// Schedules inside a meal
 
 const schedule_message =
   "a schedule is written as `on Sunday feed ...`, and quotes keep this text as a meal"
@@ -147,6 +152,34 @@ test "a change or an end that strays into a rotation isn't served" {
   expect_served_only_in_quotes("usual on Monday", schedule_message)
 }
 
+test "a schedule isn't served as a meal" with scenarios {
+  (line, rules) = each(
+    (3, "feed 1 rat on Sunday"),
+    (3, "feed hay from 2027-02-01"),
+    (6, "feed hay\non Friday feed [\nmelon,\n[figs, cake (ON 2027-01-08)],\n]"),
+  )
+  expect_rejected_at(line, rules)
+}
+
+test "a meal with a date is shown how to write a special meal" with scenarios {
+  expect_rejected_at(
+    3,
+    "feed cake on 2027-01-08",
+    "a schedule is written as `on 2027-01-08 feed ...`",
+  )
+}
+
+test "a supplement with a schedule or a rotation prints no sheet" with scenarios {
+  expect_rejected_at(
+    4,
+    "feed herring\nadd calcium on Monday",
+    "a schedule is written as `on Sunday add ...`",
+  )
+  expect_rejected_at(4, "feed herring\nadd [zinc, calcium]", "a supplement is one item")
+}
+
+// Marks that are left open, and commas that cut a meal
+
 fn open_message(mark: Char) -> Text {
   "a {mark} is left open: put the whole meal in straight double quotes"
 }
@@ -211,6 +244,21 @@ test "a closed pair, a lone closing mark and an apostrophe are part of a meal" {
   expect_served(each("fruit (ripe)", "a) hay", "goat's milk", "'Gala' apples", "fish ’n chips"))
 }
 
+test "a meal isn't cut in two inside parentheses, braces or single quotes" with scenarios {
+  (line, rules) = each(
+    (3, "feed [fruit (apple, pear), hay]"),
+    (5, "feed [\nclams,\n\{herring, smelt},\n]"),
+    (3, "feed ['beef, lean', horse]"),
+  )
+  expect_rejected_at(line, rules)
+}
+
+test "a meal isn't cut in two at a comma between digits" with scenarios {
+  expect_rejected_at(3, "feed [1,5 kg herring, clams]", "a comma between digits")
+}
+
+// Comments with no space
+
 const comment_message = "put a space after # for a comment, or put the meal in quotes"
 
 test "a word that begins with # is served just when a digit from 0 to 9 comes next" {
@@ -231,6 +279,34 @@ test "a comment may hold what would be a slip in a meal" {
     == :printed("[ ]  Pip  hay")
 }
 
+test "a comment with no space after its # isn't served" with scenarios {
+  expect_rejected_at(3, "feed [hay #no oats, bran]")
+}
+
+// Stray supplements and unclear fasts, which syntax_model.tests also generates
+
+test "a supplement inside a rotation isn't served as a day's food" with scenarios {
+  expect_rejected_at(
+    6,
+    "feed [\n  herring,\n  smelt,\n  add 1 thiamine tablet\n]",
+    "a supplement goes outside the brackets, and quotes keep this text as a meal",
+  )
+}
+
+test "a date that's written with its weekday doesn't become a weekly fast" with scenarios {
+  (days, date) = each(
+    ("Tuesday, 2027-01-05", "2027-01-05"),
+    ("2027-01-13 to 2027-01-15, Tue to Thu", "2027-01-13"),
+  )
+  expect_rejected_at(
+    4,
+    "feed herring\nfast on {days}",
+    "a date is written without its weekday, as in `fast on {date}`",
+  )
+}
+
+// Several kinds at once
+
 test "a meal with several slips gets the first one's message, in the order that NOTES.md gives" {
   (meal, message) = each(
     ("fast (on Sunday #no “oats", "a quotation mark is left open"),
@@ -244,4 +320,66 @@ test "a meal with several slips gets the first one's message, in the order that 
   )
   expect outcome(diet_with("feed [\n{meal}\n]")) is :rejected(problem)
     and problem.starts_with("4: {message}")
+}
+
+test "quotes keep a slip as a meal" with scenarios {
+  meals: List<Str> = ["1 rat on Sunday", "fruit (apple, pear)", "'beef", "hay #no oats, bran"]
+  expect_rotation("Bo the bear", meals.map(meal => "\"{meal}\"").join(", "), meals)
+}
+
+test "a name may hold what would be a slip in a meal" with scenarios {
+  expect_rotation("'Bo #A12 \{cub (born on Sunday", "hay", ["hay"])
+}
+
+test "meals that only resemble slips are served as they're written" with scenarios {
+  meals: List<Str> = [
+    "beef on the bone",
+    "seeds on sunflower head",
+    "fruit (ripe)",
+    "a) hay",
+    "goat's milk",
+    "'Gala' apples",
+    "pellet #5",
+  ]
+  expect_rotation("Bear #A12", meals.join(", "), meals)
+}
+
+test "lines that only resemble an open quotation, a stray supplement or a fast's slip are accepted"
+    with scenarios {
+  diet = """
+    animal Pip
+      start 2027-01-04
+      feed [
+        “6" smelt”, “Mazuri “Aqua” gel”, « pâté » tiède,
+        "add water", add ice, gel "Diet 5",
+      ]
+
+    animal Tam
+      start 2027-01-04
+      feed hay
+      fast on Tuesday, 2027-01-04 to 2027-01-06, 2027-01-08
+      fast on 2027-01-05
+      add zinc
+    """
+  expect_rows(diet, "2027-01-04", [
+    "[ ]  Pip  “6\" smelt”\n     Tam  FAST: serve nothing",
+    "[ ]  Pip  “Mazuri “Aqua” gel”\n     Tam  FAST: serve nothing",
+    "[ ]  Pip  « pâté » tiède\n     Tam  FAST: serve nothing",
+    "[ ]  Pip  add water\n[ ]  Tam  hay  + zinc",
+    "[ ]  Pip  add ice\n     Tam  FAST: serve nothing",
+    "[ ]  Pip  gel \"Diet 5\"\n[ ]  Tam  hay  + zinc",
+  ])
+}
+
+test "the limits that README.md gives are read as it says" with scenarios {
+  diet = """
+    animal Pip
+      start 2027-01-04
+      add antibiotic until 2027-01-05
+      feed ["fast", 'goat's milk, warm', “6” smelt, thawed”, Mazuri # 5663
+      ]
+    """
+  meals: List<Str> = ["fast", "'goat's milk", "warm'", "“6” smelt", "thawed”", "Mazuri"]
+  rows = meals.map(meal => "[ ]  Pip  {meal}  + antibiotic until 2027-01-05")
+  expect_rows(diet, "2027-01-04", rows.map(row => row[..]))
 }

@@ -99,26 +99,3 @@ test "two names are one animal just when they have the same words, however they'
     }
   }
 }
-
-test "what's between quotation marks is printed whole, or the file is rejected" {
-  marks = each(`""`, "“”", "„“", "””", "«»", "»«", `“"`).char_list()
-  cut = each("", ",", " #", "], [")
-  label = "{each("", "2 kg ")}{marks[0]}beef{cut} lean{marks[1]}"
-  is_quoted = label.starts_with("\"")
-  shown = if is_quoted { label.trim_chars("\"") } else { label[..] }
-  as_meal = outcome(diet_with("feed [[{label}\n]]"))
-  as_name = outcome(diet_with("feed hay", name: label))
-  if is_quoted or cut == "" {
-    expect as_meal == :printed("[ ]  Pip  {shown}")
-    expect as_name == :printed("[ ]  {shown}  hay")
-  } else {
-    expect as_meal is :rejected(_)
-    expect as_name is :rejected(_)
-  }
-}
-
-test "a mark for inches or inside a word doesn't open a quotation" {
-  meal = each(`2" cubes`, "½” cubes", `2 ק"ג`)
-  expect outcome(diet_with("feed [{meal}, hay]"), days: 2)
-    == :printed("[ ]  Pip  {meal}\n[ ]  Pip  hay")
-}
