@@ -73,9 +73,74 @@ test "fasts on dates may overlap each other and any weekday's rule" {
   expect problems_in("{pip}{rules}").is_empty()
 }
 
+test "a fast on a date may fall on a weekly fast that has its own line" {
+  weekly = each("fast on Tuesday", "from 2027-01-05 fast on Tuesday")
+  expect problems_in("{pip}{weekly}\nfast on 2027-01-05\nfast on Monday, 2027-01-08").is_empty()
+}
+
 test "a fast before the diet starts is rejected with both lines" {
   expect problems_in("{pip}fast on {each("2026-01-12", "2027-01-03 to 2027-01-05")}")
     == ["4: conflicts with line 2: Pip has a fast before the diet starts"]
+}
+
+test "two changes from one date can't name the same thing, even if they agree" {
+  changes = """
+    from 2027-02-01 feed bran
+    from 2027-02-01 fast on Mon to Wed
+    from 2027-02-02 on Tuesday feed figs
+    from 2027-02-01 usual on Tuesday, Wed, Thu
+    from 2027-02-01 feed bran
+    from 2027-02-01 on Thu feed figs
+    end 2027-01-31
+    """
+  expect problems_in("{pip}{changes}") == [
+    "7: conflicts with line 5: Pip has two rules for Tuesday from 2027-02-01",
+    "7: conflicts with line 5: Pip has two rules for Wednesday from 2027-02-01",
+    "8: conflicts with line 4: Pip has two usual menus from 2027-02-01",
+    "9: conflicts with line 7: Pip has two rules for Thursday from 2027-02-01",
+  ]
+}
+
+test "a change may be dated on the start, but not before it, and isn't a `feed` line" {
+  change = each("feed bran", "usual on Mon, Tue")
+  expect problems_in("{pip}fast on Mon\nfrom 2027-01-04 {change}").is_empty()
+  expect problems_in("{pip}from 2027-01-03 {change}")
+    == ["4: conflicts with line 2: Pip has a change before the diet starts"]
+  expect problems_in("animal Bo\nstart 2027-01-04\nfrom 2027-01-04 {change}")
+    == ["1: Bo has no `feed` line"]
+}
+
+test "a line of special meals is reported once, against the first that it shares a date with" {
+  specials = """
+    on 2027-03-01 feed a
+    on 2027-02-01 to 2027-02-07, 2027-02-03 feed a
+    on 2027-02-08 feed a
+    on 2027-01-20 to 2027-03-01 feed a
+    on 2027-01-20 feed a
+    fast on 2027-01-20
+    end 2027-01-10
+    """
+  expect problems_in("{pip}{specials}") == [
+    "7: conflicts with line 4: Pip has two special meals on one date",
+    "8: conflicts with line 7: Pip has two special meals on one date",
+  ]
+}
+
+test "a line of special meals before the start is reported once" {
+  expect problems_in("{pip}on 2027-01-04 feed a").is_empty()
+  expect problems_in("{pip}on 2027-02-01, 2026-01-12, 2027-01-03 to 2027-01-05 feed a")
+    == ["4: conflicts with line 2: Pip has a special meal before the diet starts"]
+}
+
+test "a diet has at most one end, which isn't before its start" {
+  expect problems_in("{pip}end 2027-01-04\nfast on 2027-01-05").is_empty()
+  expect problems_in("{pip}end 2027-01-03")
+    == ["4: conflicts with line 2: Pip has an end before the diet starts"]
+  expect problems_in("{pip}end 2027-02-01\nend 2027-02-01\nend 2026-02-01") == [
+    "5: conflicts with line 4: Pip has two `end` lines",
+    "6: conflicts with line 4: Pip has two `end` lines",
+    "6: conflicts with line 2: Pip has an end before the diet starts",
+  ]
 }
 
 test "names that differ only in case or in how an accent was typed are one animal" {
@@ -191,76 +256,11 @@ test "every short diet gets just the messages that a reader of its lines would g
   check_every_file_from([], plain_samples, 5)
 }
 
-test "so does every short diet with changes, special meals or ends" {
+test "every short diet with changes, special meals or ends gets just the expected messages" {
   check_every_file_from([], change_samples, 4)
   check_every_file_from([], special_samples, 4)
 }
 
-test "so does every short diet with supplements" {
+test "every short diet with supplements gets just the expected messages" {
   check_every_file_from([], supplement_samples, 4)
-}
-
-test "a diet has at most one end, which isn't before its start" {
-  expect problems_in("{pip}end 2027-01-04\nfast on 2027-01-05").is_empty()
-  expect problems_in("{pip}end 2027-01-03")
-    == ["4: conflicts with line 2: Pip has an end before the diet starts"]
-  expect problems_in("{pip}end 2027-02-01\nend 2027-02-01\nend 2026-02-01") == [
-    "5: conflicts with line 4: Pip has two `end` lines",
-    "6: conflicts with line 4: Pip has two `end` lines",
-    "6: conflicts with line 2: Pip has an end before the diet starts",
-  ]
-}
-
-test "two changes from one date can't name the same thing, even if they agree" {
-  changes = """
-    from 2027-02-01 feed bran
-    from 2027-02-01 fast on Mon to Wed
-    from 2027-02-02 on Tuesday feed figs
-    from 2027-02-01 usual on Tuesday, Wed, Thu
-    from 2027-02-01 feed bran
-    from 2027-02-01 on Thu feed figs
-    end 2027-01-31
-    """
-  expect problems_in("{pip}{changes}") == [
-    "7: conflicts with line 5: Pip has two rules for Tuesday from 2027-02-01",
-    "7: conflicts with line 5: Pip has two rules for Wednesday from 2027-02-01",
-    "8: conflicts with line 4: Pip has two usual menus from 2027-02-01",
-    "9: conflicts with line 7: Pip has two rules for Thursday from 2027-02-01",
-  ]
-}
-
-test "a change may be dated on the start, but not before it, and isn't a `feed` line" {
-  change = each("feed bran", "usual on Mon, Tue")
-  expect problems_in("{pip}fast on Mon\nfrom 2027-01-04 {change}").is_empty()
-  expect problems_in("{pip}from 2027-01-03 {change}")
-    == ["4: conflicts with line 2: Pip has a change before the diet starts"]
-  expect problems_in("animal Bo\nstart 2027-01-04\nfrom 2027-01-04 {change}")
-    == ["1: Bo has no `feed` line"]
-}
-
-test "a line of special meals is reported once, against the first that it shares a date with" {
-  specials = """
-    on 2027-03-01 feed a
-    on 2027-02-01 to 2027-02-07, 2027-02-03 feed a
-    on 2027-02-08 feed a
-    on 2027-01-20 to 2027-03-01 feed a
-    on 2027-01-20 feed a
-    fast on 2027-01-20
-    end 2027-01-10
-    """
-  expect problems_in("{pip}{specials}") == [
-    "7: conflicts with line 4: Pip has two special meals on one date",
-    "8: conflicts with line 7: Pip has two special meals on one date",
-  ]
-}
-
-test "a line of special meals before the start is reported once" {
-  expect problems_in("{pip}on 2027-01-04 feed a").is_empty()
-  expect problems_in("{pip}on 2027-02-01, 2026-01-12, 2027-01-03 to 2027-01-05 feed a")
-    == ["4: conflicts with line 2: Pip has a special meal before the diet starts"]
-}
-
-test "a fast on a date may fall on a weekly fast that has its own line" {
-  weekly = each("fast on Tuesday", "from 2027-01-05 fast on Tuesday")
-  expect problems_in("{pip}{weekly}\nfast on 2027-01-05\nfast on Monday, 2027-01-08").is_empty()
 }

@@ -67,23 +67,15 @@ test "a number with a comma isn't split into two meals" {
   expect written(parsed("[mix 1, 5 kg fish]")) == "[<mix 1> <5 kg fish>]"
 }
 
-test "a rule isn't taken for a meal" {
-  expect problem_in("Fast") == "1: a meal that begins with `fast` needs quotes"
-  expect problem_in("[a,\nfast on Monday,\nb]")
-    == "2: a meal that begins with `fast` needs quotes, and a rule can't be inside the [ on line 1"
-}
-
 test "a number in another script isn't split into two meals" {
   expect problem_in(each("[١,٥ kg fish]", "[hay, １,０００ g fish]"))
     == "1: a comma between digits is unclear: put a space after it, or use quotes"
 }
 
-test "a meal may begin with `end`" {
-  expect written(parsed("[end cuts, End]")) == "[<end cuts> <End>]"
-}
-
-test "a meal may begin with `from` or `usual`" {
-  expect written(parsed("[from the freezer, usual mix]")) == "[<from the freezer> <usual mix>]"
+test "a rule isn't taken for a meal" {
+  expect problem_in("Fast") == "1: a meal that begins with `fast` needs quotes"
+  expect problem_in("[a,\nfast on Monday,\nb]")
+    == "2: a meal that begins with `fast` needs quotes, and a rule can't be inside the [ on line 1"
 }
 
 test "a meal that begins with a schedule gets the schedule's message" {
@@ -93,6 +85,14 @@ test "a meal that begins with a schedule gets the schedule's message" {
   expect problem_in("[a,\non Sunday feed b]")
     == "2: {message}, and a rule can't be inside the [ on line 1"
   expect problem_in(each("on", "on the bone")) == "1: a meal that begins with `on` needs quotes"
+}
+
+test "a meal may begin with `end`" {
+  expect written(parsed("[end cuts, End]")) == "[<end cuts> <End>]"
+}
+
+test "a meal may begin with `from` or `usual`" {
+  expect written(parsed("[from the freezer, usual mix]")) == "[<from the freezer> <usual mix>]"
 }
 
 test "a meal may begin with `add`, but needs quotes to begin a line" {
