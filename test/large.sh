@@ -6,6 +6,14 @@ expect_equal() {
   [ "$2" = "$3" ] || { echo "$1: expected '$3', but got '$2'"; exit 1; }
 }
 
+# Expects a file to exit with 1 and print no sheet, and leaves its problems in the file err.
+expect_rejected() {
+  code=0
+  "$PROGRAM" "$1" > out 2> err || code=$?
+  expect_equal "exit code for $1" "$code" 1
+  [ ! -s out ] || { echo "$1: expected no sheet"; exit 1; }
+}
+
 # A large zoo: 2,000 animals with 100 dated fasts each, for a year.
 awk 'BEGIN {
   for (animal = 0; animal < 2000; animal++) {
@@ -33,11 +41,8 @@ expect_equal "dated fasts in a year" "$(grep -c FAST out)" 25
 
 # Every conflict is reported, however many lines come before the one that it conflicts with.
 awk 'BEGIN { for (n = 0; n < 50000; n++) print "fast on Mon" }' >> fasts.diet
-code=0
-"$PROGRAM" fasts.diet > out 2> err || code=$?
-expect_equal "exit code for conflicts" "$code" 1
+expect_rejected fasts.diet
 expect_equal "conflicts" "$(grep -c 'conflicts with line 200004: .* Monday$' err)" 49999
-test ! -s out
 
 # One animal with 200,000 changes, latest first. Each March, it gets a new menu on the 1st, and its
 # Mondays change back and forth.
@@ -64,11 +69,8 @@ expect_equal "special meals in a year" "$(grep -c 'special meal' out)" 25
 awk 'BEGIN {
   for (n = 0; n < 50000; n++) print "on 1000-01-01 to 4999-12-31 feed pie"
 }' >> changes.diet
-code=0
-"$PROGRAM" changes.diet > out 2> err || code=$?
-expect_equal "exit code for shared dates" "$code" 1
+expect_rejected changes.diet
 expect_equal "shared dates" "$(grep -c 'conflicts with line 300004: ' err)" 50000
-test ! -s out
 
 # One animal with 200,000 lines of supplements on dates, and one line that has all those dates.
 awk 'BEGIN {
@@ -105,11 +107,8 @@ awk 'BEGIN {
 "$PROGRAM" long.diet --from 2027-01-01 > out
 expect_equal "words in a long meal's row" "$(awk '/Long/ { print NF }' out)" 1000004
 printf ' (' >> long.diet
-code=0
-"$PROGRAM" long.diet > out 2> err || code=$?
-expect_equal "exit code for a slip" "$code" 1
+expect_rejected long.diet
 expect_equal "the slip" "$(cut -d : -f 1-3 err)" "long.diet:3: a ( is left open"
-test ! -s out
 
 # A fast's row has room for 200,000 doses that weren't given.
 awk 'BEGIN {
@@ -125,9 +124,7 @@ awk 'BEGIN {
   for (n = 0; n < 500000; n++) printf " “6\""
   for (n = 1; n < 500000; n++) printf " gel”"
 }' > quoted.diet
-code=0
-"$PROGRAM" quoted.diet > out 2> err || code=$?
-expect_equal "exit code for an open quotation" "$code" 1
+expect_rejected quoted.diet
 expect_equal "its message" "$(cut -d : -f 1-3 err)" "quoted.diet:3: a quotation mark is left open"
 printf '”' >> quoted.diet
 "$PROGRAM" quoted.diet --from 2027-01-01 > out
