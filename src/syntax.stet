@@ -85,10 +85,9 @@ fn read_statement(edit input: Source, edit sections: List<Section>) {
     some(:on) => read_on_line(edit input)
     some(:fast) => {
       expect_keyword(edit input, "on", "fast on Monday")
-      for each in take fast_rules(read_fasting_days(edit input)) {
-        add_statement(edit sections, line, each)
-      }
-
+      (weekly, dated) = fast_rules(read_fasting_days(edit input))
+      if take weekly is some(fast) { add_statement(edit sections, line, fast) }
+      if take dated is some(fast) { add_statement(edit sections, line, fast) }
       return
     }
     some(:from) => :standing(read_date(edit input), read_change(edit input))
@@ -115,18 +114,23 @@ fn read_fasting_days(edit input: Source) -> Days {
   days
 }
 
-// A `fast on` line may mix weekdays with dates, and then it's two statements with one line number.
-fn fast_rules(take days: Days) -> List<Rule> {
-  spec weekly = Rule.standing(none, :fast((old days).weekdays))
-  spec dated = Rule.dated_fast((old days).dates)
-  claim result.count(rule => rule == weekly) == if (old days).weekdays.is_empty() { 0 } else { 1 }
-  claim result.count(rule => rule == dated) == if (old days).dates.is_empty() { 0 } else { 1 }
-  claim every rule in result { rule == weekly or rule == dated }
+// Returns a `fast on` line's rule for weekdays and its rule for dates. A line that has both is two
+// statements with one line number.
+fn fast_rules(take days: Days) -> (Rule?, Rule?) {
+  spec weekdays = (old days).weekdays
+  spec dates = (old days).dates
+  claim if weekdays.is_empty() {
+    result.0 is none
+  } else {
+    result.0 == Rule.standing(none, :fast(weekdays))
+  }
 
-  var rules = List<Rule>()
-  if not days.weekdays.is_empty() { rules.push(:standing(none, :fast(days.weekdays))) }
-  if not days.dates.is_empty() { rules.push(:dated_fast(take days.dates)) }
-  rules
+  claim if dates.is_empty() { result.1 is none } else { result.1 == Rule.dated_fast(dates) }
+
+  (
+    if days.weekdays.is_empty() { none } else { :standing(none, :fast(days.weekdays)) },
+    if days.dates.is_empty() { none } else { :dated_fast(take days.dates) },
+  )
 }
 
 // Reads what follows `on`: a supplement, an exception for weekdays, or a special meal for dates.
