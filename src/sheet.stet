@@ -45,13 +45,15 @@ pub fn row(animal: Diet, date: Date) -> List<Text> {
   }
 
   has_meal = serving is :special(_) | :exception(_) | :usual(_)
-  if has_meal or serving is :fast { text.add(supplement_notes(animal, date, has_meal)) }
+  if has_meal { text.add(supplement_notes(animal, date, has_meal: true)) }
+  if serving is :fast { text.add(supplement_notes(animal, date, has_meal: false)) }
   [if has_meal { "[ ]" } else { "" }, animal.name, text]
 }
 
 // Supplements go in the food, so they're given with a meal, and missed on a fast. A plain `add`
-// goes with each meal, so a fast doesn't miss it.
-fn supplement_notes(animal: Diet, date: Date, has_meal: Bool) -> Text {
+// goes with each meal, so a fast doesn't miss it. This is inline so that each kind of row gets a
+// loop without the other's branch, which is faster on a long list.
+inline fn supplement_notes(animal: Diet, date: Date, has_meal: Bool) -> Text {
   // Each line that names this date shows once, in order.
   claim if has_meal {
     result.bytes == animal.supplements
