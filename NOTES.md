@@ -25,7 +25,6 @@
      any of the marks that README.md lists
 
 ## Other rules
-- A sheet lists every animal, in the file's order, even one whose diet hasn't started.
 - "Today" is the date in the machine's time zone.
 - Two names are the same animal if they differ only in case, in how an accent or a space was typed,
   or in invisible characters. Case follows Unicode's default rules, which don't pair Turkish İ with
@@ -33,28 +32,25 @@
 - Fasts on dates may overlap each other and another line's weekly fasts, since they agree.
 - If a fast names the weekdays of several of its dates, the message shows the first that's written,
   which needn't be the earliest.
-- Two lines that conflict are rejected even if they agree, or are dated after the end.
 - A change that's dated on the start replaces an undated line, and doesn't conflict with it.
 - Each exception line has its own rotation, which its weekdays share.
-- A diet needs its `feed` line even if other rules cover the whole week.
 - A comma between two digits of any script is rejected outside quotes, so that `1,5 kg` can't become
   two meals.
-- Only straight quotes around a whole name or meal quote it. Any other double quotation mark is
-  text, and is printed.
+- Double quotation marks are printed, apart from straight ones around a whole name or meal.
 - A mark is at the front of a word if only double quotation marks come before it. A mark can close
   only the innermost open quotation, so `gel "big “6" smelt”` is rejected.
 - For quotations, letters and digits may be of any script, but a fraction such as `½` is neither.
 - Quotes can't hold a straight double quote, so a meal that needs them has to write inches another
   way, such as `2”`.
-- Names aren't checked for slips.
+- Names aren't checked for slips, apart from an open double quotation.
 - Parentheses and braces are paired separately, so `(a {b) c}` is a meal.
 - A meal with several faults gets the message for the first of these: an open double quotation mark,
   a wrong first word, a later word's `#`, its first schedule, and an open `(`, `{` or single quote.
   A wrong first word that begins a schedule, as in `feed on Sunday 1 rat`, gets the schedule's.
 - The message for a supplement's schedule always shows `on Sunday add ...`. If that schedule has a
   date, it also shows how to write dates with `on`, even after `from` or `end`.
-- The file is UTF-8, with at least one animal. Control and text direction characters are rejected,
-  apart from tabs, which count as spaces, and LF or CR LF line ends.
+- The file is UTF-8. Control and text direction characters are rejected, apart from tabs, which
+  count as spaces, and LF or CR LF line ends.
 - An invisible character, such as a zero-width space or a soft hyphen, is rejected at the start of a
   line and after a space, a digit or any ASCII character. Elsewhere it's kept, since emoji and some
   scripts need it. The file may begin with a byte-order mark.

@@ -1,10 +1,10 @@
 # rations
 
-Keepers write each animal's diet in a small text language, and `rations` prints the kitchen's sheet
-for each day. Build it with `stet release -o out/rations`.
+`rations` tells a zoo's kitchen what to prepare for each animal. Keepers write the diets in a text
+file, with rotations of meals, weekday exceptions, fasts and supplements, and `rations` prints a
+sheet for each day. If it finds a mistake in the file, it names the line and prints no sheet.
 
-    out/rations examples/zoo.diet                                     # today's sheet
-    out/rations examples/zoo.diet --from 2027-01-08 --to 2027-01-10   # both dates included
+## Printing sheets
 
 [examples/zoo.diet](examples/zoo.diet) has these diets:
 
@@ -25,6 +25,11 @@ animal Asha the lion
   fast on Monday, Thursday
 ```
 
+Run these commands in the project's folder. The first builds the program, and is needed only once.
+
+    stet build
+    tmp/main examples/zoo.diet --from 2027-01-08 --to 2027-01-10
+
 The second command prints:
 
 ```
@@ -44,10 +49,17 @@ Kitchen sheet for Sunday 2027-01-10
 [ ]  Asha the lion  4 kg horse
 ```
 
-It exits with 1 if the file is rejected, 2 for a wrong command line or a file that can't be read,
-and 3 if the sheets can't be written.
+Every animal has a row, even if its diet hasn't started, but only a meal has a box to tick.
 
-## The language
+Leave out `--to` to print one day, and leave out both dates to print today's sheet. To make a copy
+to install, run `stet release -o out/rations`.
+
+The program exits with 1 if the file is rejected, 2 for a wrong command line or a file that can't be
+read, and 3 if the sheets can't be written.
+
+## Writing a diet
+
+A diet needs an `animal`, a `start` and a `feed` line. The other lines are optional.
 
 | Line | Meaning |
 |-|-|
@@ -66,54 +78,35 @@ and 3 if the sheets can't be written.
 | `on WEEKDAYS add SUPPLEMENT` | A supplement for those weekdays. |
 | `on DATES add SUPPLEMENT` | A supplement for those dates. |
 
-- A **menu** is a meal, or a rotation: menus in `[ ]` with commas between them, taken in turn. A
-  rotation may span lines.
+- A **menu** is one meal, or a rotation.
 - A **meal** or a name is any text on one line. Put it in `"quotes"` if it has a comma or a bracket.
-  A meal also needs them if it begins with `#` or with `animal`, `start`, `feed`, `on` or `fast`.
-- A **supplement** is one item, written as a meal is, with the same quotes and slips. It can't be a
-  rotation.
 - **Days** are a list of days and ranges, such as `Mon, Friday to Sunday, 2027-01-12 to 2027-01-14`.
-  Only `fast on DAYS` may mix weekdays with dates. It's rejected if one of its dates, or the first
-  date of a range, falls on a weekday that the same line names, as in `fast on Tuesday, 2027-01-05`.
-  Write `fast on 2027-01-05` for the one day, and put a weekly fast on its own line.
-- A **comment** begins at a `#` that begins a word, and has a space or the line's end after it. So
-  `pellet #5` is a meal. Indentation doesn't matter, and nor does a keyword's or a weekday's case.
+  Only `fast on DAYS` may mix weekdays with dates.
+- A **comment** is written as `# text` or `## text`, with the space, and runs to the line's end.
 
-**Slips.** Unless it's in straight double quotes, a meal is rejected with its line if it has:
-- **A schedule,** as in `1 rat on Sunday`: the word `on`, directly followed by a weekday (`Sunday`,
-  `Sundays` or `Sun`) or a real date. Case doesn't matter, and nor does ASCII punctuation at either
-  end of those two words. Write `on Sunday feed 1 rat`, or `on 2027-01-08 feed cake`. The word
-  `from` or `end` directly before a real date is a schedule too, as in `hay from 2027-02-01`. Write
-  `from 2027-02-01 feed hay`.
-- **A mark that's left open,** as when a comma cuts `fruit (apple, pear)` in two. Each `(` and `{`
-  needs a closing mark of its own. A word that begins with `'` or `‘` needs a `'` or `’` later in
-  the meal.
-- **A comment with no space,** as in `hay #no oats`: a later word that begins with `#`, unless a
-  digit from 0 to 9 comes directly after that `#`.
+Indentation doesn't matter, and nor does a keyword's or a weekday's case.
 
-Any other text is served as it's written, such as `beef on the bone`, `end cuts`, `a) hay` and
-`goat's milk`. [NOTES.md](NOTES.md) has the finer points of syntax, such as hidden characters.
+### How a rotation moves on
 
-**Double quotation marks.** Only straight quotes around a whole name, meal or supplement let it hold
-a comma. Any other quotation has to be closed before that text ends, so `[“beef, lean”, horse]` is
-rejected with `a quotation mark is left open`.
-- The marks are the straight `"`, and these, which all count as curly: `“`, `”`, `„`, `«`, `»`,
-  `＂` (U+FF02), `‟` (U+201F), `⹂` (U+2E42) and `〝〞〟` (U+301D to U+301F).
-- Each mark at the front of a word opens a quotation, and needs its own closing mark, which may be
-  of any kind. So `“Mazuri “Aqua” gel”` is a meal, and `“beef “lean` is rejected.
-- A straight `"` directly after a digit closes only a quotation that a straight `"` opened. So it
-  means inches in `“6" smelt”`, and closes the quotation in `gel "Diet 5"`.
-- In a word with no letter or digit, as in `« pâté »`, a mark closes a quotation if one is open.
-  Otherwise it opens one if it begins that word.
+A rotation is a list of menus in `[ ]`, with commas between them, and it may span lines. Its entries
+are taken in turn, and an entry may itself be a rotation. So Pip alternates between fish and
+shellfish, and the fish goes from herring to smelt to trout.
 
-**A rotation moves on only when it's served.** That includes the outermost one, which waits out
-fasts, exceptions and special meals, and a rotation in any other line. Above, Pip's trout was due on
-Friday, and comes on Saturday.
+**A rotation moves on only when it's served,** so no meal is skipped. Every rotation, even the
+outermost, waits out fasts, exceptions and special meals. Pip's trout was due on Friday, which is a
+fast, so it comes on Saturday. Meals are counted from the diet's start, so a date has the same meal
+whichever range you print.
 
-**Precedence.** A fast on a date comes first, then a special meal, then the weekday's rule in force,
-whether a fast or an exception, and then the usual menu in force. So a special meal lifts a weekly
-fast for that day, but never a dated one. What that can't settle is rejected, even if the lines
-agree, and no sheet is printed:
+### Which rule wins
+
+When several lines name the same day, the first of these decides it:
+1. A fast on that date.
+2. A special meal.
+3. The weekday's rule in force, which is a fast or an exception.
+4. The usual menu in force.
+
+So a special meal lifts a weekly fast for that day, but never a dated one. A file is rejected if it
+has any of these conflicts, even if the lines agree:
 - two undated rules for one weekday, or two `start`, `feed` or `end` lines
 - two changes with the same date, both for the usual menu or for one weekday
 - two lines of special meals that share a date
@@ -124,9 +117,11 @@ If the example ended with `on Thu feed 1 chicken`, you'd see:
 
     examples/zoo.diet:17: conflicts with line 16: Asha the lion has two rules for Thursday
 
-**Changing a diet.** Meals are worked out afresh from `start`, so leave `start` and the old lines as
-they are, and add dated ones. You can enter them ahead, since they never alter a sheet before their
-first date. Asha's diet might go on:
+### Changing a diet
+
+Meals are worked out afresh from `start`, so leave `start` and the old lines as they are, and add
+dated ones. You can enter them ahead, since they never alter a sheet before their first date. Asha's
+diet might go on:
 
 ```
   from 2027-02-01 feed [6 kg beef, 5 kg horse]  # winter
@@ -145,7 +140,9 @@ first date. Asha's diet might go on:
 - After the **end**, the animal's row has no box and says `(diet ended 2027-06-30)`. Lines that are
   dated after it are checked as usual, but never take effect.
 
-**Supplements.** Write a vitamin once, and not in every meal. Pip's diet might go on:
+### Supplements
+
+Write a vitamin once, and not in every meal. Pip's diet might go on:
 
 ```
   add 1 thiamine tablet
@@ -166,11 +163,63 @@ Tuesday 2027-01-12:
 - A diet may have any number of these lines, and they don't conflict. A line shows once in a row,
   even if it names the day twice, and two lines that read the same both show.
 - There's no `from DATE add`. To give one for a while, write its range of dates.
-- `add` begins a supplement only outside a menu. Inside `[ ]`, a line that begins with the word
-  `add`, in any case, is rejected. Move it outside the brackets, or put it in quotes if it's a meal.
-  After `feed`, a `[` or a comma on the same line, `add water` is a meal, and needs no quotes.
 
-**Limits.** These give no warning:
+## Fine points
+
+[NOTES.md](NOTES.md) has the rules that are finer still, such as those for hidden characters.
+
+### Quotes and comments
+
+- A meal needs quotes if it begins with `#`, or with the word `animal`, `start`, `feed`, `on` or
+  `fast`.
+- A supplement is one item, written as a meal is, with the same quotes and slips. It can't be a
+  rotation.
+- A comment begins at a word that's only `#` marks, with a space or the line's end after it. So
+  `pellet #5` is a meal.
+
+### Slips
+
+A slip is text that would feed an animal wrongly if it were read as it stands. Unless it's in
+straight double quotes, a meal is rejected with its line if it has one of these:
+- **A schedule,** as in `1 rat on Sunday`: the word `on`, directly followed by a weekday (`Sunday`,
+  `Sundays` or `Sun`) or a real date. Case doesn't matter, and nor does ASCII punctuation at either
+  end of those two words. Write `on Sunday feed 1 rat`, or `on 2027-01-08 feed cake`. The word
+  `from` or `end` directly before a real date is a schedule too, as in `hay from 2027-02-01`. Write
+  `from 2027-02-01 feed hay`.
+- **A mark that's left open,** as when a comma cuts `fruit (apple, pear)` in two. Each `(` and `{`
+  needs a closing mark of its own. A word that begins with `'` or `‘` needs a `'` or `’` later in
+  the meal.
+- **A comment with no space,** as in `hay #no oats`: a later word that begins with `#`, unless a
+  digit from 0 to 9 comes directly after that `#`.
+
+Two kinds of line are rejected too:
+- **A supplement inside a rotation.** Inside `[ ]`, a line can't begin with the word `add`, in any
+  case. Move it outside the brackets, or put it in quotes if it's a meal. After `feed`, a `[` or a
+  comma on the same line, `add water` is a meal, and needs no quotes.
+- **A fast that names a date and its weekday,** as in `fast on Tuesday, 2027-01-05`. Of a range,
+  only the first date counts. Write `fast on 2027-01-05` for the one day, and put a weekly fast on
+  its own line.
+
+Text that only resembles a slip is served as it's written, such as `beef on the bone`, `end cuts`,
+`a) hay` and `goat's milk`.
+
+### Double quotation marks
+
+Only straight quotes around a whole name, meal or supplement let it hold a comma. Any other
+quotation has to be closed before that text ends, so `[“beef, lean”, horse]` is rejected with
+`a quotation mark is left open`.
+- The marks are the straight `"`, and these, which all count as curly: `“`, `”`, `„`, `«`, `»`,
+  `＂` (U+FF02), `‟` (U+201F), `⹂` (U+2E42) and `〝〞〟` (U+301D to U+301F).
+- Each mark at the front of a word opens a quotation, and needs its own closing mark, which may be
+  of any kind. So `“Mazuri “Aqua” gel”` is a meal, and `“beef “lean` is rejected.
+- A straight `"` directly after a digit closes only a quotation that a straight `"` opened. So it
+  means inches in `“6" smelt”`, and closes the quotation in `gel "Diet 5"`.
+- In a word with no letter or digit, as in `« pâté »`, a mark closes a quotation if one is open.
+  Otherwise it opens one if it begins that word.
+
+### Limits
+
+These mistakes give no warning:
 - Other words for a schedule, as in `add antibiotic until 2027-01-05`, are only text, so that's
   given daily.
 - A rotation can't hold a fast, and `"fast"` is just a meal.
@@ -183,57 +232,33 @@ Tuesday 2027-01-12:
 
 ## What's proved and what's tested
 
-The proofs begin once the file's text has been read as rules, and end at the words in each row and
-the order of the sheets. Reading the text is only tested, so they don't show that a line is taken as
-you meant it. These are proved for all rules and dates:
+The proofs begin once the file's text has been read as rules, so they don't show that a line is
+taken as you meant it. They say nothing about a run that panics or runs out of memory. Within those
+bounds, these are proved for all rules and dates:
 - **Rejections.** A file whose syntax is right is accepted just when it has an animal, each animal
-  has a `start` and a `feed` line, and nothing conflicts. Each conflict that's reported is between
-  the two lines that it names. Every line that conflicts with an earlier one is reported. If a diet
-  has just one `start` line, so is every line that's dated before it. The reports are in line order.
-  [src/validity.stet](src/validity.stet) defines these terms.
-- **Diets.** Each animal's diet has its own name, start, end and usual menu, and every fast,
-  exception, change, special meal and supplement that's written for it, with their days and menus.
-  It has no others.
-- **Meals.** From the start to any end, each day that isn't a fast has a meal. Nothing is served on
-  a fast, before the start or after the end. The meal comes from the rule that the precedence picks.
-  No weekday has two rules from one date, and no date has two special meals. Each rotation, at every
+  has a `start` and a `feed` line, and nothing conflicts ([src/validity.stet](src/validity.stet)).
+  Each reported conflict is between the two lines that it names. Every line that clashes with an
+  earlier one, or is dated before its diet's only `start`, is reported, in line order.
+- **Meals.** Each diet has just the rules that are written for it. From the start to any end, every
+  day but a fast has a meal, from the rule that wins. No other day has one. Each rotation, at every
   depth, begins at its first entry and goes on from where it was last served.
-- **Planning ahead.** Adding changes, special meals or an end leaves an animal's row as it was on
-  each day before the first of their dates, if the file is accepted with and without them.
-- **Supplements.** A row with a meal ends with each supplement that names its day, once for each
-  line, in the order of the lines. A fast's row has a `(not given: ...)` note for each `on ... add`
-  line that names its day, in that order, and no others. So from the start to any end, each such
-  line shows exactly once on every day that it names. No other row shows a supplement. If two
-  accepted files differ only in their supplements, an animal gets the same meal or fast from both on
-  every date.
-- **Weekdays.** A date's weekday is the one that the standard library's calendar gives.
-- **Rows.** A sheet has a row for each animal, in the file's order, with its name and what it's
-  served that day. From the start to any end, a fast's row says `FAST: serve nothing` before any
-  notes and has no box, and any other row has a box and the meal. Before the start or after the end,
-  the row has no box and says when the diet starts or ended.
-- **Printing.** Unless writing fails, each date in the range gets its sheet once, in order, and that
-  sheet depends only on the diets and the date. A rejected file prints no sheet, and exits with 1. A
-  range isn't refused if `--from` is on or before `--to`. A run whose sheets can't be written
-  doesn't exit with 0.
-
-The proofs say nothing about a run that panics or runs out of memory. Indexes and arithmetic that
-aren't proved safe are checked at run time.
+- **Rows.** A sheet gives the date's weekday, and each animal's name and what it's served, in the
+  file's order. Just the rows with a meal have a box, and they end with that day's supplements. A
+  fast's row says `FAST: serve nothing`, and notes just the `on ... add` lines that name its day.
+- **Edits.** If a file is accepted before and after, adding changes, special meals or an end leaves
+  the rows before their first date alone, and editing supplements changes no meal or fast.
+- **Printing.** Each date in the range gets its sheet once, in order, unless writing fails, and then
+  the run doesn't exit with 0. A sheet doesn't depend on the range. A rejected file prints none, and
+  exits with 1.
 
 These are only tested:
-- **Reading the text as rules,** which includes syntax errors, line numbers, and the weekdays'
-  names. Generated rules are written in many styles and read back, and damaged files are tried.
-- **Finding slips in meals.** Each kind is tried in many forms, with and without quotes, in the
-  usual menu, exceptions, changes, special meals and supplements.
-- **Finding the other slips.** Generated quotations are cut at each space, every kind of line is
-  tried inside a rotation, and fasts are tried with generated lists of weekdays and dates. The
-  double quotation marks are compared with Unicode's list.
-- **The rest of a rejection:** the words for what's wrong, how often a line is reported, that it's
-  set against the first line that it clashes with, and printing it all. They're compared with a
-  plain model's for every diet of up to four or five lines, drawn from each of four sets of
-  samples.
-- **Which names count as the same.** Names are typed in many ways, and compared.
-- **Lining up the columns,** which the standard library does.
-- **The command line,** finding today's date, loading the file, and the other exit codes.
+- **Reading the text** is tried on generated and damaged files. That covers syntax errors, slips,
+  quotations, line numbers, the weekdays' names, and which animals' names count as the same.
+- **The rest of a rejection** is compared with a plain model on short diets. That covers its words,
+  how often a line is reported, and which earlier line it's set against.
+- **The rest of the command** is tried on examples. That covers its options, today's date, loading
+  the file, lining up the columns, printing the problems, and the other exit codes.
 
-Whole sheets, over different ranges, are also compared with a plain day-by-day model, and very large
-files are run through the built tool.
+Whole sheets are also compared with a plain day-by-day model, and very large files are run through
+the built program. To check it all, run `stet prove --thorough` and then
+`stet test --thorough --scripts`.
